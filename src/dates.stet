@@ -1,0 +1,203 @@
+// Dates as a family historian knows them. A Date's form is private, so this module alone turns one
+// into words, and it always prints the doubt along with the date.
+import time
+
+// How far either way an "about" date is allowed to be wrong.
+const about_slack_years = 10
+
+// A day, a whole month or a whole year. A month or a day of 0 wasn't given.
+type Period { year: time.Year, month: MonthOrNone = 0, day: DayOrNone = 0 }
+  where month != 0 or day == 0
+
+type MonthOrNone = Int where 0 <= it <= 12
+type DayOrNone = Int where 0 <= it <= 31
+
+type Form = exact(Period) | about(Period) | before(Period) | after(Period) | between(Period, Period)
+
+pub type Date { form: Form }
+
+// A day written as the number YYYYMMDD, which is only good for comparing.
+pub type Stamp = Int
+
+fn Period.first(self) -> Stamp { @year * 10_000 + max(@month, 1) * 100 + max(@day, 1) }
+
+fn Period.last(self) -> Stamp {
+  month = if @month == 0 { 12 } else { @month }
+  day = if @day == 0 { 31 } else { @day }
+  @year * 10_000 + month * 100 + day
+}
+
+// The first day that the date could be, or none if it has no limit.
+pub fn Date.earliest(self) -> Stamp? {
+  match @form {
+    :exact(period) | :after(period) | :between(period, _) => period.first()
+    :about(period) => period.first() - about_slack_years * 10_000
+    :before(_) => none
+  }
+}
+
+// The last day that the date could be, or none if it has no limit.
+pub fn Date.latest(self) -> Stamp? {
+  match @form {
+    :exact(period) | :before(period) | :between(_, period) => period.last()
+    :about(period) => period.last() + about_slack_years * 10_000
+    :after(_) => none
+  }
+}
+
+pub fn Date.is_certainly_before(self, other: Date) -> Bool {
+  @latest() is some(end) and other.earliest() is some(start) and end < start
+}
+
+// A best guess, for putting brothers and sisters in order.
+pub fn Date.sort_key(self) -> Stamp {
+  match @form {
+    :exact(period) | :about(period) | :between(period, _) => period.first()
+    :before(period) => period.first() - 1
+    :after(period) => period.last() + 1
+  }
+}
+
+// Reading
+
+// Reads "3 March 1921", "March 3, 1921", "1921-03-03", "March 1921" or "1921", by itself or as in
+// "about 1921", "1921?", "before 1921", "after 1921" and "between 1919 and 1921".
+pub fn parse(text: Str) -> Date? {
+  plain = text.lower_ascii().replace(",", " ").replace(".", " ").replace("?", " ? ")
+  words = plain.words().list()
+  form: Form = match words {
+    ["about" | "abt" | "around" | "circa" | "ca" | "c", ..] => :about(try parse_period(words[1..]))
+    ["before" | "bef", ..] => :before(try parse_period(words[1..]))
+    ["after" | "aft", ..] => :after(try parse_period(words[1..]))
+    ["between" | "bet", ..] => try parse_range(words[1..])
+    [.., "?"] => :about(try parse_period(words[..words.size - 1]))
+    else => :exact(try parse_period(words))
+  }
+
+  Date { form }
+}
+
+fn parse_range(words: [Str]) -> Form? {
+  middle = try words.find("and")
+  from = try parse_period(words[..middle])
+  to = try parse_period(words[middle + 1..])
+  if from.first() > to.last() { return none }
+  :between(from, to)
+}
+
+fn parse_period(words: [Str]) -> Period? {
+  match words {
+    [word] => match word.split('-').list() {
+      [year] => Period { year: try parse_year(year) }
+      [year, month, day] => parse_day(year, try time.Month.of(try month.parse_digits(10)), day)
+      else => none
+    }
+    [month, year] => Period { year: try parse_year(year), month: try parse_month(month) }
+    [first, second, year] => if parse_month(first) is some(month) {
+      parse_day(year, month, second)
+    } else {
+      parse_day(year, try parse_month(second), first)
+    }
+    else => none
+  }
+}
+
+// A year needs all four digits. Taking "90" as written would make a living person look long dead.
+pub fn parse_year(word: Str) -> time.Year? {
+  if word.size != 4 { return none }
+  time.Year.of(try word.parse_digits(10))
+}
+
+fn parse_month(word: Str) -> time.Month? {
+  if word.size < 3 { return none }
+  time.Month.of(1 + try time.month_names.find_where(name => name.lower_ascii().starts_with(word)))
+}
+
+fn parse_day(year_word: Str, month: time.Month, day_word: Str) -> Period? {
+  year = try parse_year(year_word)
+  day = try time.Day.of(try day_word.parse_digits(10))
+
+  // Old records use the Julian calendar, in which 1700, 1800 and 1900 were leap years.
+  is_julian_leap_day = month == 2 and day == 29 and year % 4 == 0 and year <= 1900
+  if day > time.days_in_month(year, month) and not is_julian_leap_day { return none }
+  Period { year, month, day }
+}
+
+// Printing
+
+fn Period.words(self) -> Text {
+  if @month == 0 { return "{@year}" }
+  month = time.month_names[@month - 1]
+  if @day == 0 { "{month} {@year}" } else { "{@day} {month} {@year}" }
+}
+
+// The date as it follows a verb, as in "on 3 March 1921", "in 1921" or "about 1921".
+pub fn Date.phrase(self) -> Text {
+  claim match @form {
+    :exact(_) => result.starts_with("on ") or result.starts_with("in ")
+    :about(_) => result.starts_with("about ")
+    :before(_) => result.starts_with("before ")
+    :after(_) => result.starts_with("after ")
+    :between(_, _) => result.starts_with("between ")
+  }
+
+  match @form {
+    :exact(period) => if period.day == 0 { "in {period.words()}" } else { "on {period.words()}" }
+    :about(period) => "about {period.words()}"
+    :before(period) => "before {period.words()}"
+    :after(period) => "after {period.words()}"
+    :between(from, to) => "between {from.words()} and {to.words()}"
+  }
+}
+
+// The date in few words, for charts and lists, as in "1921" or "about 1921".
+pub fn Date.brief(self) -> Text {
+  claim match @form {
+    :exact(_) => true
+    :about(_) => result.starts_with("about ")
+    :before(_) => result.starts_with("before ")
+    :after(_) => result.starts_with("after ")
+    :between(_, _) => result.starts_with("between ")
+  }
+
+  // A limit keeps its month and day, since "before June 1921" isn't "before 1921".
+  match @form {
+    :exact(period) => "{period.year}"
+    :about(period) => "about {period.year}"
+    :before(_) | :after(_) | :between(_, _) => @phrase()
+  }
+}
+
+// Ages
+
+pub type Age = exactly(years: Int) | roughly(years: Int)
+
+// The age at `later` of someone born at `birth`, or none if the dates are too vague to give one.
+pub fn age(birth: Date, later: Date) -> Age? {
+  // An age is exact only if both days are known, and then it counts the birthdays that have passed.
+  claim if result is some(:exactly(years)) {
+    birth.form is :exact(from)
+      and later.form is :exact(to)
+      and from.day != 0
+      and to.day != 0
+      and has_had_birthdays(from, to, years)
+  }
+
+  (:exact(from) | :about(from)) = birth.form else return none
+  (:exact(to) | :about(to)) = later.form else return none
+  is_before_birthday = from.month != 0
+    and to.month != 0
+    and (to.month < from.month or (to.month == from.month and 0 < to.day < from.day))
+  years = to.year - from.year - if is_before_birthday { 1 } else { 0 }
+  if years < 0 { return none }
+
+  are_days_known =
+    birth.form is :exact(_) and later.form is :exact(_) and from.day != 0 and to.day != 0
+  if are_days_known { :exactly(years) } else { :roughly(years) }
+}
+
+spec fn has_had_birthdays(birth: Period, day: Period, count: Int) -> Bool {
+  today = day.year * 10_000 + day.month * 100 + day.day
+  birthday = (birth.year + count) * 10_000 + birth.month * 100 + birth.day
+  birthday <= today < birthday + 10_000
+}
