@@ -1,0 +1,119 @@
+// Splits a family file into records, such as "person ann", and the "label: value" lines under each.
+import unicode
+
+pub data Mistake { line: Int, message: Text }
+
+pub type Kind = person | marriage | partnership | adoption
+
+pub table Label | text: Str      | belongs_in: Kind? | can_repeat: Bool {
+  title         | "title"        | none              | false
+  name          | "name"         | :person           | false
+  sex           | "sex"          | :person           | false
+  parents       | "parents"      | :person           | false
+  born          | "born"         | :person           | false
+  died          | "died"         | :person           | false
+  occupation    | "occupation"   | :person           | true
+  note          | "note"         | :person           | true
+  private_note  | "private note" | :person           | true
+  married       | "married"      | :marriage         | false
+  divorced      | "divorced"     | :marriage         | false
+  began         | "began"        | :partnership      | false
+  separated     | "separated"    | :partnership      | false
+  adopted       | "adopted"      | :adoption         | false
+}
+
+pub data Field { line: Int, label: Label, value: Text }
+pub data Record { line: Int, kind: Kind, subject: Text, fields: List<Field> = [] }
+pub data Outline { title: Text? = none, records: List<Record> = [] }
+
+// A field that was left blank counts as not given.
+pub fn Record.field(self, label: Label) -> read Field? {
+  @fields.first_where(field => field.label == label and not field.value.is_empty())
+}
+
+pub fn read(file: [u8], edit mistakes: List<Mistake>) -> Outline {
+  var outline = Outline {}
+
+  // While a note is open, lines indented deeper than this go on with it.
+  var note_indent: Int? = none
+  for index, bytes in (file.strip_prefix("\u{feff}") else file).split('\n').list() {
+    line = index + 1
+    note_indent = outline.add_line(line, bytes, note_indent) catch refusal {
+      mistakes.push(Mistake { line, message: refusal.message })
+      none
+    }
+  }
+
+  outline
+}
+
+data Refusal { message: Text }
+
+// Returns the indent of the note that the next line may continue.
+fn Outline.add_line(edit self, line: Int, bytes: [u8], note_indent: Int?) -> Int? {
+  typed = bytes.utf8()
+    else fail Refusal { message: "this line isn't UTF-8. Save the file as UTF-8" }
+  text = unicode.words(typed).join(" ")
+  if text.is_empty() { return none }
+  if text.starts_with("#") { return note_indent }
+  if text.char_list().any(c => unicode.category(c) is :control) {
+    fail Refusal { message: "this line has a control character in it" }
+  }
+
+  indent = typed[..typed.size - typed.trim_start().size].replace("\t", "        ").size
+  (head, value) = text.cut(':')
+  if value is some(given) and label_named(head) is some(label) {
+    @add_field(Field { line, label, value: given.trim() })
+    return if label is :note | :private_note { indent } else { none }
+  }
+
+  if note_indent is some(outer) and indent > outer {
+    @continue_note(text)
+    return note_indent
+  }
+
+  if value is not none {
+    fail Refusal { message: "there's no field called \"{head}\"" }
+  }
+
+  (word, subject) = text.cut(' ')
+  kind = Kind.from_name(word.lower_ascii()) else fail Refusal {
+    message: "expected person, marriage, partnership, adoption or a field such as \"born: 1900\"",
+  }
+
+  @records.push(Record { line, kind, subject: subject else "" })
+  none
+}
+
+fn label_named(text: Str) -> Label? {
+  wanted = text.trim().lower_ascii()
+  Label.all.first_where(label => label.text == wanted)
+}
+
+fn Outline.add_field(edit self, take field: Field) {
+  label = field.label
+  if label is :title {
+    if @title is not none { fail Refusal { message: "the title is given twice" } }
+    if not field.value.is_empty() { @title = field.value }
+    return
+  }
+
+  edit record = @records.last()
+    else fail Refusal { message: "\"{label.text}\" comes before the first record" }
+  if label.belongs_in != record.kind {
+    fail Refusal { message: "\"{label.text}\" doesn't belong under \"{record.kind.name}\"" }
+  }
+
+  if not label.can_repeat and record.field(label) is some(first) {
+    fail Refusal { message: "\"{label.text}\" was already given on line {first.line}" }
+  }
+
+  record.fields.push(field)
+}
+
+fn Outline.continue_note(edit self, text: Str) {
+  edit record = @records.last() else panic("an open note is in a record")
+  edit note = record.fields.last() else panic("an open note is its record's last field")
+  if not note.value.is_empty() { note.value.push(' ') }
+  note.value.add(text)
+}

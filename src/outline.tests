@@ -1,0 +1,60 @@
+fn outline_of(file: [u8]) -> Outline {
+  var mistakes = List<Mistake>()
+  outline = read(file, edit mistakes)
+  expect mistakes.is_empty()
+  outline
+}
+
+fn mistakes_in(file: [u8]) -> List<Text> {
+  var mistakes = List<Mistake>()
+  _ = read(file, edit mistakes)
+  mistakes.map(mistake => "{mistake.line}: {mistake.message}")
+}
+
+test "a file from Windows, with loose spacing and capitals, is read" {
+  expect outline_of("\u{feff}Title: Us\r\n\r\n# A comment\r\nPerson  ann\r\n\tBorn :1900 \r\n")
+    == Outline {
+      title: "Us",
+      records: [
+        Record {
+          line: 4,
+          kind: :person,
+          subject: "ann",
+          fields: [Field { line: 5, label: :born, value: "1900" }],
+        },
+      ],
+    }
+}
+
+test "a note goes on over lines that are indented deeper, but never swallows a field" {
+  outline = outline_of("""
+    person ann
+      note: She was a
+        person of
+        # not this
+        one motto: thrift.
+        born: 1900
+    """)
+  expect outline.records[0].fields.map(field => field.value)
+    == ["She was a person of one motto: thrift.", "1900"]
+}
+
+test "a blank field isn't given" {
+  expect outline_of("person ann\n  died:\n").records[0].field(:died) is none
+}
+
+test "every mistake is reported, by its line" {
+  lines = "born: 1\nperson a\nbron: 1\nborn: 1\nborn: 2\nmarried: 3\nhello\nname: \u{1b}[2J\n"
+  expect mistakes_in(concat([lines, "title: A\ntitle: B\nname: Ren", [0xe9]])) == [
+    "1: \"born\" comes before the first record",
+    "3: there's no field called \"bron\"",
+    "5: \"born\" was already given on line 4",
+    "6: \"married\" doesn't belong under \"person\"",
+    "7: expected person, marriage, partnership, adoption or a field such as \"born: 1900\"",
+    "8: this line has a control character in it",
+    "10: the title is given twice",
+    "11: this line isn't UTF-8. Save the file as UTF-8",
+  ]
+}
+
+test "any bytes are read or refused" (file: List<u8>) { _ = mistakes_in(file) }
