@@ -1,6 +1,7 @@
 // Dates as a family historian knows them. A Date's form is private, so this module alone turns one
 // into words, and it always prints the doubt along with the date.
 import time
+import unicode
 
 // How far either way an "about" date is allowed to be wrong.
 const about_slack_years = 10
@@ -103,9 +104,14 @@ fn parse_period(words: [Str]) -> Period? {
 }
 
 // A year needs all four digits. Taking "90" as written would make a living person look long dead.
-pub fn parse_year(word: Str) -> time.Year? {
+fn parse_year(word: Str) -> time.Year? {
   if word.size != 4 { return none }
   time.Year.of(try word.parse_digits(10))
+}
+
+// Every four-digit number in a piece of free text.
+pub fn years_in(text: Str) -> List<time.Year> {
+  unicode.split_where(text, c => not c.is_digit()).filter_map(digits => parse_year(digits))
 }
 
 fn parse_month(word: Str) -> time.Month? {

@@ -78,3 +78,5 @@ test "an age is as sure as its dates" {
   expect age(date(each("before 1850", "after 1850", "between 1840 and 1850")), date("1921")) is none
   expect age(date("about 1852"), date("1850")) is none
 }
+
+expect years_in("At 12 Mill Lane (1950-1961), from 3/4/1949; tel. 55512") == [1950, 1961, 1949]

@@ -1,0 +1,43 @@
+// Reads when and where something happened.
+import ./dates
+import ./family { Event }
+
+// Reads a date, a place or both, as in "about 1850 in Leeds". "yes" and "unknown" give neither.
+pub fn parse(text: Str) -> Event? {
+  words = text.words().list()
+  if words.is_empty() or starts_place(words[words.size - 1]) { return none }
+
+  // The first word may be the "in" of "in 1850", so a place is looked for after it.
+  place_at = words[1..].find_where(word => starts_place(word)).map(at => at + 1) else words.size
+  place: Text? = if place_at < words.size { place_from(words[place_at..]) } else { none }
+  date_at = if words[0].lower_ascii() is "on" | "in" { 1 } else { 0 }
+  when = words[date_at..place_at].join(" ")
+  if when.lower_ascii().trim_suffix(",") is "yes" | "unknown" { return Event { place } }
+  if dates.parse(when) is some(date) { return Event { date, place } }
+
+  // A date that was mistyped, or typed after the place, mustn't pass as the name of a place.
+  if starts_place(words[0]) and dates.years_in(text).is_empty() {
+    return Event { place: place_from(words) }
+  }
+
+  none
+}
+
+fn starts_place(word: Str) -> Bool { word.lower_ascii() is "in" | "at" | "near" }
+
+fn place_from(words: [Str]) -> Text { "{words[0].lower_ascii()} {words[1..].join(" ")}" }
+
+fn parts(text: Str) -> (Text, Text)? {
+  event = try parse(text)
+  (event.date?.phrase() else "", event.place else "")
+}
+
+expect parts("about 1850 in Barrow in Furness") == ("about 1850", "in Barrow in Furness")
+expect parts("on 3 May 1850, at sea") == ("on 3 May 1850", "at sea")
+expect parts("in 1850") == ("in 1850", "")
+expect parts("In Barrow in Furness") == ("", "in Barrow in Furness")
+expect parts("unknown near York") == ("", "near York")
+expect parts("yes") == ("", "")
+expect parse(each("no", "in", "1850 in", "Leeds", "in Leeds on 3 May 1990", "in Mai 1990")) is none
+
+test "any text is read or refused" (text: Text) { _ = parse(text) }

@@ -1,0 +1,41 @@
+// What's known about each person in the family file.
+import unicode
+import ./dates { Date }
+import ./names { Name }
+import ./tree { Id, Tree }
+
+pub type Sex = female | male | unstated
+
+// A place keeps its preposition, as in "in Leeds" or "at sea".
+pub data Event { date: Date? = none, place: Text? = none }
+
+pub data Adoption { line: Int, parents: List<Id>, event: Event }
+
+pub data Partnership { line: Int, partner: Id, is_marriage: Bool, start: Event, end: Event? }
+
+pub data Note { line: Int, text: Text, is_private: Bool = false }
+
+pub data Person {
+  line: Int,
+  key: Text,  // The short ID that the file and the command line use.
+  name: Name,
+  sex: Sex = :unstated,
+  birth: Event = Event {},
+  death: Event? = none,
+  adoptions: List<Adoption> = [],
+  partnerships: List<Partnership> = [],  // Each is on both partners' lists.
+  occupations: List<Note> = [],
+  notes: List<Note> = [],
+}
+
+pub data Family { title: Text?, people: List<Person>, tree: Tree }
+
+pub fn Family.find(self, key: Str) -> Id? {
+  wanted = unicode.name_key(key)
+  @people.find_where(person => person.key == wanted)
+}
+
+// Things with no date come last, since a sort is stable and leaves them in the file's order.
+pub fn Event.sort_key(self) -> Int {
+  if @date is some(date) { date.sort_key() } else { Int.max_value() }
+}

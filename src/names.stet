@@ -1,0 +1,71 @@
+// People's names, and where their surnames are.
+import text_search
+
+// Any of the three may be empty, but not all.
+pub data Name { before: Text = "", surname: Text = "", after: Text = "" }
+
+const suffixes: List<Text> = ["Jr", "Jr.", "Sr", "Sr.", "II", "III", "IV"]
+
+// The surname is the part between slashes, or else the last of several words.
+pub fn parse(text: Str) -> Name? {
+  name = match text.split('/').list() {
+    [whole] => guess_surname(whole.words().list())
+    [before, surname, after] => Name {
+      before: before.trim(),
+      surname: surname.trim(),
+      after: after.trim(),
+    }
+    else => return none
+  }
+
+  if name.full().is_empty() { none } else { name }
+}
+
+fn guess_surname(words: [Str]) -> Name {
+  if words.size < 2 { return Name { before: words.join(" ") } }
+  has_suffix = words.size > 2 and suffixes.any(suffix => suffix == words[words.size - 1])
+  at = words.size - if has_suffix { 2 } else { 1 }
+  Name {
+    before: words[..at].join(" "),
+    surname: words[at].trim_suffix(","),
+    after: words[at + 1..].join(" "),
+  }
+}
+
+fn join_present(parts: [Str], separator: Str) -> Text {
+  parts.filter(part => not part.is_empty()).join(separator)
+}
+
+pub fn Name.full(self) -> Text { join_present([@before, @surname, @after], " ") }
+
+// What a sketch calls the person once it has introduced them.
+pub fn Name.familiar(self) -> Text {
+  if @before.is_empty() { @full() } else { @before }
+}
+
+// As in "Hartley, Thomas, Jr.".
+pub fn Name.surname_first(self) -> Text { join_present([@surname, @before, @after], ", ") }
+
+// Orders names by surname and then by the rest, whatever their case and accents.
+pub fn Name.sort_key(self) -> List<Text> {
+  [@surname[..], @before[..], @after[..]]
+    .filter(part => not part.is_empty())
+    .map(part => text_search.fold(part))
+}
+
+fn listed(text: Str) -> Text? { (try parse(text)).surname_first() }
+
+expect listed("Mary Ann Lee") == "Lee, Mary Ann"
+expect listed("Anna /van der Berg/") == "van der Berg, Anna"
+expect listed("John Smith, Jr.") == "Smith, John, Jr."
+expect listed("Mary Ann //") == "Mary Ann"
+expect listed("Mary") == "Mary"
+expect parse("/Wang/ Mei")?.full() == "Wang Mei"
+expect parse(each("", "//", "Anna /Berg", "a/b/c/d")) is none
+
+test "names sort by surname, whatever their case and accents" {
+  in_order = [
+    "Zoe Abel", "Ann /de Wit/", "Bo Éloi", "Al Evans", "Zed Lee", "Al /Lee Smith/", "Mary",
+  ]
+  expect in_order.map(text => parse(text)?.sort_key() else []).is_sorted()
+}
