@@ -1,0 +1,90 @@
+fn mistakes_in(file: [u8]) -> List<Text> {
+  _ = read(file) catch mistakes {
+    return mistakes.list.map(mistake => "{mistake.line}: {mistake.message}")
+  }
+
+  []
+}
+
+const sample = """
+  adoption bo by Ann and tom
+    adopted: 1880 in York
+  person bo
+    name: Bo Lee
+    born: 1879
+  person cy
+    name: Cy Lee
+    parents: ann
+  person di
+    name: Di Lee
+    sex: F
+    born: about 1876 in Leeds
+    died: yes
+    parents: tom, ann
+    occupation: weaver
+    private note: Snored.
+  person ann
+    name: Ann Lee
+  person tom
+    name: Tom Lee
+  marriage ann and tom
+    married: 1875
+    divorced: unknown
+  partnership cy, bo
+  """
+
+test "people are linked wherever they are in the file, with undated children last" {
+  family = read(sample)
+  expect family.find("ANN") == 3 and family.find("zed") is none
+  expect family.tree.children[3] == [2, 0, 1]
+  expect family.tree.is_adopted_by(0, 4)
+  expect family.people[0].adoptions[0].event.place == "in York"
+
+  di = family.people[2]
+  expect di.sex is :female and di.birth.date == dates.parse("about 1876") and di.death == Event {}
+  expect di.notes == [Note { line: 16, text: "Snored.", is_private: true }]
+  expect family.people[4].partnerships
+    is [Partnership { partner: 3, is_marriage: true, end: some(_), .. }]
+  expect family.people[0].partnerships
+    is [Partnership { partner: 1, is_marriage: false, end: none, .. }]
+}
+
+test "each kind of mistake is reported on its own line" {
+  (lines, expected) = each(
+    ("person A\nname: B", "3: the ID a is already used on line 1"),
+    ("person ../b\nname: B", "3: a person needs an ID of"),
+    ("person b", "3: this person has no name"),
+    ("person b\nname: B (b. 1990)", "4: a name can't have a year in it"),
+    ("person b\nname: B /C", "4: expected a name such as"),
+    ("sex: boy", "3: expected female, male"),
+    ("born: 3/4/1990", "3: can't read \"3/4/1990\""),
+    ("died: no", "3: can't read \"no\""),
+    ("parents: b", "3: nobody has the ID b"),
+    ("parents: a", "1: a is their own ancestor: a, child of a"),
+    (
+      "parents: b c d\nperson b\nname: B\nperson c\nname: C\nperson d\nname: D",
+      "3: \"parents\" is for",
+    ),
+    ("marriage a and a", "3: a is named twice"),
+    ("marriage a", "3: expected two people"),
+    ("adoption a", "3: expected a child and who adopted them"),
+    ("adoption a by and", "3: expected a child and who adopted them"),
+  )
+  found = mistakes_in("person a\nname: A\n{lines}")
+  expect found.size == 1
+  expect found[0].starts_with(expected)
+}
+
+test "a loop is spelled out, and mistakes come in the file's order" {
+  expect mistakes_in("person a\nname: A\nperson b\nname: B\nparents: a\nadoption a by b")
+    == ["1: a is their own ancestor: a, child of b, child of a"]
+  expect mistakes_in("marriage x and y\nperson x\nname: X\nbron: 1")
+    == ["1: nobody has the ID y", "4: there's no field called \"bron\""]
+}
+
+test "a damaged file is read or refused" (position: u16, new_byte: u8?) {
+  var file = copy sample.bytes
+  index = Int(position) % file.size
+  if new_byte is some(byte) { file[index] = byte } else { file.truncate(index) }
+  _ = mistakes_in(file)
+}
