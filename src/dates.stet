@@ -29,7 +29,7 @@ fn Period.last(self) -> Stamp {
 }
 
 // The first day that the date could be, or none if it has no limit.
-pub fn Date.earliest(self) -> Stamp? {
+fn Date.earliest(self) -> Stamp? {
   match @form {
     :exact(period) | :after(period) | :between(period, _) => period.first()
     :about(period) => period.first() - about_slack_years * 10_000
@@ -38,7 +38,7 @@ pub fn Date.earliest(self) -> Stamp? {
 }
 
 // The last day that the date could be, or none if it has no limit.
-pub fn Date.latest(self) -> Stamp? {
+fn Date.latest(self) -> Stamp? {
   match @form {
     :exact(period) | :before(period) | :between(_, period) => period.last()
     :about(period) => period.last() + about_slack_years * 10_000
@@ -48,6 +48,10 @@ pub fn Date.latest(self) -> Stamp? {
 
 pub fn Date.is_certainly_before(self, other: Date) -> Bool {
   @latest() is some(end) and other.earliest() is some(start) and end < start
+}
+
+pub fn Date.is_certainly_after_year(self, year: Int) -> Bool {
+  @earliest() is some(start) and start / 10_000 > year
 }
 
 // A best guess, for putting brothers and sisters in order.

@@ -1,5 +1,6 @@
 // Turns a family file into a Family, or into a list of all the mistakes in it.
 import unicode
+import ./chronology
 import ./dates
 import ./events
 import ./family { Adoption, Event, Family, Note, Partnership, Person, Sex }
@@ -16,7 +17,7 @@ type Loader {
   parents: List<List<Parent>> = [],
 }
 
-pub fn read(file: [u8]) -> Family {
+pub fn read(file: [u8], this_year: Int) -> Family {
   var loader = Loader {}
   typed = outline.read(file, edit loader.mistakes)
 
@@ -35,11 +36,14 @@ pub fn read(file: [u8]) -> Family {
 
   refuse_if_any(loader.mistakes)
   for edit person in loader.people { person.partnerships.sort_by(each => each.start.sort_key()) }
-  Family {
+  loaded = Family {
     title: typed.title,
     tree: build_tree(loader.people, loader.parents),
     people: loader.people,
   }
+
+  refuse_if_any(chronology.mistakes(loaded, this_year))
+  loaded
 }
 
 fn refuse_if_any(mistakes: [Mistake]) {

@@ -1,5 +1,5 @@
 fn mistakes_in(file: [u8]) -> List<Text> {
-  _ = read(file) catch mistakes {
+  _ = read(file, 2027) catch mistakes {
     return mistakes.list.map(mistake => "{mistake.line}: {mistake.message}")
   }
 
@@ -34,7 +34,7 @@ const sample = """
   """
 
 test "people are linked wherever they are in the file, with undated children last" {
-  family = read(sample)
+  family = read(sample, 2027)
   expect family.find("ANN") == 3 and family.find("zed") is none
   expect family.tree.children[3] == [2, 0, 1]
   expect family.tree.is_adopted_by(0, 4)
@@ -80,6 +80,34 @@ test "a loop is spelled out, and mistakes come in the file's order" {
     == ["1: a is their own ancestor: a, child of b, child of a"]
   expect mistakes_in("marriage x and y\nperson x\nname: X\nbron: 1")
     == ["1: nobody has the ID y", "4: there's no field called \"bron\""]
+}
+
+test "dates that can't be right are refused" {
+  (lines, expected) = each(
+    ("born: 2028", "5: b's birth is in the future"),
+    ("died: 2099", "5: b's death is in the future"),
+    ("born: 1950\ndied: 1949", "5: b's death is before their birth"),
+    ("born: 1890\nparents: a", "5: b's birth is before that of their parent a"),
+    ("marriage a b\nmarried: 1959", "7: a's marriage is before their birth"),
+    ("partnership a b\nbegan: 2021", "7: a's partnership is after their death"),
+    ("marriage a b\nmarried: 1990\ndivorced: 1989", "7: a's marriage ends before it begins"),
+    ("adoption a by b\nadopted: 1950", "7: a's adoption is before their birth"),
+  )
+  expect mistakes_in("person a\nname: A\nborn: 1960\ndied: 2020\nperson b\nname: B\n{lines}")
+      .first()
+    == expected
+}
+
+test "dates that could be right are accepted" {
+  lines = each(
+    "born: 2027",
+    "born: about 1952\ndied: 1950",
+    "born: 3 May 1950\ndied: 1950",
+    "born: 2021\nparents: a",
+    "born: 1959\nadoption b by a",
+  )
+  expect mistakes_in("person a\nname: A\nborn: 1960\ndied: 2020\nperson b\nname: B\n{lines}")
+    .is_empty()
 }
 
 test "a damaged file is read or refused" (position: u16, new_byte: u8?) {
