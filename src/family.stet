@@ -39,3 +39,7 @@ pub fn Family.find(self, key: Str) -> Id? {
 pub fn Event.sort_key(self) -> Int {
   if @date is some(date) { date.sort_key() } else { Int.max_value() }
 }
+
+pub fn Partnership.sort_key(self) -> Int {
+  if @start.date is none and @end is some(end) { end.sort_key() } else { @start.sort_key() }
+}

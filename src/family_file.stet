@@ -35,7 +35,7 @@ pub fn read(file: [u8], this_year: Int) -> Family {
   }
 
   refuse_if_any(loader.mistakes)
-  for edit person in loader.people { person.partnerships.sort_by(each => each.start.sort_key()) }
+  for edit person in loader.people { person.partnerships.sort_by(each => each.sort_key()) }
   loaded = Family {
     title: typed.title,
     tree: build_tree(loader.people, loader.parents),
