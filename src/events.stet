@@ -4,6 +4,15 @@ import ./family { Event }
 
 // Reads a date, a place or both, as in "about 1850 in Leeds". "yes" and "unknown" give neither.
 pub fn parse(text: Str) -> Event? {
+  event = try split(text)
+
+  // A date that was mistyped, or typed after the place, mustn't pass as the name of a place. It
+  // would be printed in every edition, and in "1850 in Leeds, or 1851" the doubt would be lost.
+  if event.place is some(place) and not dates.years_in(place).is_empty() { return none }
+  event
+}
+
+fn split(text: Str) -> Event? {
   words = text.words().list()
   if words.is_empty() or starts_place(words[words.size - 1]) { return none }
 
@@ -14,13 +23,7 @@ pub fn parse(text: Str) -> Event? {
   when = words[date_at..place_at].join(" ")
   if when.lower_ascii().trim_suffix(",") is "yes" | "unknown" { return Event { place } }
   if dates.parse(when) is some(date) { return Event { date, place } }
-
-  // A date that was mistyped, or typed after the place, mustn't pass as the name of a place.
-  if starts_place(words[0]) and dates.years_in(text).is_empty() {
-    return Event { place: place_from(words) }
-  }
-
-  none
+  if starts_place(words[0]) { Event { place: place_from(words) } } else { none }
 }
 
 fn starts_place(word: Str) -> Bool { word.lower_ascii() is "in" | "at" | "near" }
@@ -39,5 +42,6 @@ expect parts("In Barrow in Furness") == ("", "in Barrow in Furness")
 expect parts("unknown near York") == ("", "near York")
 expect parts("yes") == ("", "")
 expect parse(each("no", "in", "1850 in", "Leeds", "in Leeds on 3 May 1990", "in Mai 1990")) is none
+expect parse("1850 in Leeds, or 1851") is none
 
 test "any text is read or refused" (text: Text) { _ = parse(text) }
