@@ -54,6 +54,23 @@ pub fn Date.is_certainly_after_year(self, year: Int) -> Bool {
   @earliest() is some(start) and start / 10_000 > year
 }
 
+pub fn Date.is_certainly_before_year(self, year: Int) -> Bool {
+  claim result == match @form {
+    :exact(period) | :before(period) | :between(_, period) => period.year < year
+    :about(period) => period.year + 10 < year
+    :after(_) => false
+  }
+
+  @latest() is some(end) and end / 10_000 < year
+}
+
+// "After 1990" sets no limit, so as a date of death it only says that someone was alive in 1990.
+pub fn Date.is_open_ended(self) -> Bool {
+  claim result == (@form is :after(_))
+
+  @latest() is none
+}
+
 // A best guess, for putting brothers and sisters in order.
 pub fn Date.sort_key(self) -> Stamp {
   match @form {

@@ -1,0 +1,137 @@
+// Decides what an edition may say. A book is written from an Edition alone, so a fact that's taken
+// out here can't turn up in a sketch, a chart, the name list or an age.
+import ./dates { Date }
+import ./family { Adoption, Event, Family, Note, Person }
+import ./tree { Id }
+
+// Nobody is known to have lived past 122.
+const longest_life_years = 125
+
+pub type Edition { pub readonly family: Family, pub readonly is_for_sharing: Bool }
+
+pub fn for_family(take whole: Family) -> Edition {
+  Edition { family: whole, is_for_sharing: false }
+}
+
+pub fn for_sharing(whole: Family, this_year: Int) -> Edition {
+  claim result.is_for_sharing and result.family.people.size == whole.people.size
+  claim every id in 0..whole.people.size {
+    is_safe_to_share(result.family.people[id], whole.people[id], this_year)
+  }
+
+  secrets = Secrets.of(whole, this_year)
+  people = List.filled_by(whole.people.size, id => {
+    person = whole.people[id]
+    giveaways = secrets.dates_in_family_of(whole, id)
+    shared_facts(person, this_year, secrets.years, giveaways)
+  })
+
+  Edition { family: Family { ..whole, people }, is_for_sharing: true }
+}
+
+// Unless someone is known to be dead, nothing is left that would date their birth. Nobody's
+// private notes are left.
+spec fn is_safe_to_share(shared: Person, known: Person, this_year: Int) -> Bool {
+  (every note in shared.notes { not note.is_private })
+    and (is_known_dead(known, this_year)
+      or (shared.birth.date is none
+        and shared.birth.place is none
+        and shared.notes.size == 0
+        and every adoption in shared.adoptions { adoption.event.date is none }))
+}
+
+spec fn is_known_dead(person: Person, this_year: Int) -> Bool {
+  (person.death is some(death) and not (death.date is some(died) and died.is_open_ended()))
+    or (person.birth.date is some(born) and born.is_certainly_before_year(this_year - 125))
+}
+
+fn may_be_living(person: Person, this_year: Int) -> Bool {
+  if person.death is some(death) and death.date?.is_open_ended() != true { return false }
+  person.birth.date?.is_certainly_before_year(this_year - longest_life_years) != true
+}
+
+fn shared_facts(
+  person: Person,
+  this_year: Int,
+  secret_years: Set<Int>,
+  giveaways: [Date],
+) -> Person {
+  claim is_safe_to_share(result, person, this_year)
+
+  // The dead keep their birth date, unless it's a living relative's too.
+  claim if is_known_dead(person, this_year)
+      and person.birth.date is some(born)
+      and not giveaways.has(born) {
+    result.birth == person.birth
+  }
+
+  occupations = person.occupations.filter(note => not mentions_any(note, secret_years))
+  if may_be_living(person, this_year) {
+    // An adoption is often within weeks of the birth.
+    adoptions = person.adoptions.map(adoption => Adoption { ..adoption, event: Event {} })
+    return Person { ..person, birth: Event {}, adoptions, occupations, notes: [] }
+  }
+
+  Person {
+    ..person,
+    birth: without(person.birth, giveaways),
+    death: person.death.map(death => without(death, giveaways)),
+    occupations,
+    notes: person.notes.filter(
+      note => not note.is_private and not mentions_any(note, secret_years)
+    ),
+  }
+}
+
+fn mentions_any(note: Note, years: Set<Int>) -> Bool {
+  dates.years_in(note.text).any(year => years.has(year))
+}
+
+fn without(event: Event, giveaways: [Date]) -> Event {
+  if event.date is some(date) and giveaways.has(date) {
+    Event { place: event.place }
+  } else {
+    event
+  }
+}
+
+// The births of everyone who may be living.
+type Secrets { years: Set<Int> = Set(), by_birth_parent: Set<(Id, Date)> = Set() }
+
+fn Secrets.of(whole: Family, this_year: Int) -> Secrets {
+  var secrets = Secrets {}
+  for id, person in whole.people {
+    born = person.birth.date else continue
+    if not may_be_living(person, this_year) { continue }
+    for year in dates.years_in(born.phrase()) { secrets.years.add(year) }
+    for parent in whole.tree.parents[id] {
+      if parent.link is :birth { secrets.by_birth_parent.add((parent.id, born)) }
+    }
+  }
+
+  secrets
+}
+
+// Those of a person's own dates that are also the birth date of a child, brother or sister who may
+// be living. They belong to a twin, or to a mother who died in childbirth.
+fn Secrets.dates_in_family_of(self, whole: Family, id: Id) -> List<Date> {
+  person = whole.people[id]
+  household = whole.tree.parents[id].map(parent => parent.id) + [id]
+  [person.birth.date, person.death?.date]
+    .filter_map(date => date)
+    .filter(date => household.any(parent => @by_birth_parent.has((parent, date))))
+}
+
+// The lines of the notes that were left out, other than those that were marked private.
+pub fn Edition.lines_left_out(self, whole: Family) -> List<Int> {
+  var lines = List<Int>()
+  for id, person in whole.people {
+    shared = @family.people[id]
+    kept = Set.of((shared.occupations + shared.notes).map(note => note.line))
+    for note in person.occupations + person.notes {
+      if not note.is_private and not kept.has(note.line) { lines.push(note.line) }
+    }
+  }
+
+  lines.sorted()
+}

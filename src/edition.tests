@@ -1,0 +1,57 @@
+import ./sample_families { family_of, this_year }
+
+fn shared_people(rows: [Str]) -> List<Person> {
+  for_sharing(family_of(rows), this_year).family.people
+}
+
+test "a birth date is withheld unless the person is known to be dead" {
+  facts = each(
+    "born: 3 May 1990 in Leeds",
+    "born: 1902",
+    "born: about 1892",
+    "born: after 1700",
+    "born: before 1950",
+    "born: between 1850 and 1902",
+    "born: 1950; died:",
+    "born: 1950; died: after 1990",
+  )
+  expect shared_people(["Ann; {facts}"])[0].birth == Event {}
+}
+
+test "the dead keep all their facts" {
+  facts = each(
+    "born: 31 December 1901",
+    "born: about 1891",
+    "born: 1990 in Leeds; died: yes",
+    "born: 1990; died: before 2020",
+    "born: 1850; died: after 1900",
+  )
+  family = family_of(["Ann; {facts}; note: Sang in 1990.; occupation: cook"])
+  expect for_sharing(family, this_year).family.people == family.people
+}
+
+test "a dead twin, and a mother who died in childbirth, don't give a birth date away" {
+  people = shared_people([
+    "Mum; born: 1960; died: 3 May 1990 in York",
+    "Ann; born: 3 May 1990; parents: mum",
+    "Twin; born: 3 May 1990; died: 2001; parents: mum",
+    "Other; born: 3 May 1990; died: 2001",
+  ])
+  expect people[0].death == Event { place: "in York" } and people[0].birth.date is not none
+  expect people[2].birth.date is none and people[2].death?.date is not none
+  expect people[3].birth.date is not none
+}
+
+test "nor does a note, an occupation or an adoption" {
+  whole = family_of([
+    "Gran; died: 2000; note: Held Ann on 3/5/1990.; note: Retired in 1985.; private note: Drank.",
+    "Ann; born: 3 May 1990; note: A May baby.; occupation: model since 1990; occupation: cook",
+    "adoption ann by gran; adopted: 10 May 1990",
+  ])
+  shared = for_sharing(whole, this_year)
+  [gran, ann] = shared.family.people else panic("there are two")
+  expect gran.notes.map(note => note.text) == ["Retired in 1985."]
+  expect ann.notes.is_empty() and ann.occupations.map(note => note.text) == ["cook"]
+  expect ann.adoptions[0].event == Event {}
+  expect shared.lines_left_out(whole) == [4, 10, 11]
+}
