@@ -1,0 +1,138 @@
+// Writes a person's life as a paragraph.
+import unicode
+import ./dates
+import ./family { Event, Family, Partnership, Person }
+import ./register { Register }
+import ./terms
+import ./tree { Id }
+
+// `named` has everyone that the text names, for the name list.
+pub data Sketch { text: Text = "", named: List<Id> = [] }
+
+// Someone who married into the family has their partnerships told in their partners' entries.
+pub fn write(family: Family, register: Register, id: Id, relation: Text?) -> Sketch {
+  person = family.people[id]
+  var writer = Writer { family, register, person }
+  writer.introduce(id, relation)
+  writer.tell_birth(id)
+  for adoption in person.adoptions {
+    adopters = writer.mention_all(adoption.parents)
+    writer.say("{writer.subject()} was adopted by {adopters}{when_and_where(adoption.event)}")
+  }
+
+  if not person.occupations.is_empty() {
+    jobs = person.occupations.map(job => with_article(job.text))
+    writer.say("{writer.subject()} worked as {join_with_and(jobs)}")
+  }
+
+  if register.number(id) is not none {
+    for partnership in person.partnerships { writer.tell_partnership(partnership) }
+  }
+
+  for note in person.notes { writer.say(note.text) }
+  if person.death is some(death) { writer.tell_death(death) }
+  writer.sketch
+}
+
+// A name, with the number of that person's entry if they have one.
+pub fn reference(family: Family, register: Register, id: Id) -> Text {
+  name = family.people[id].name.full()
+  if register.number(id) is some(number) { "{name} (No. {number})" } else { name }
+}
+
+pub fn join_with_and(items: [Text]) -> Text {
+  if items.size < 2 { return items.join("") }
+  "{items[..items.size - 1].join(", ")} and {items[items.size - 1]}"
+}
+
+type Writer {
+  family: read Family,
+  register: read Register,
+  person: read Person,
+  sketch: Sketch = Sketch {},
+}
+
+fn Writer.say(edit self, sentence: Str) {
+  if not @sketch.text.is_empty() { @sketch.text.push(' ') }
+  @sketch.text.add(sentence)
+  unquoted = unicode.trim_where(sentence, c => c is '"' | '\'' | '”' | '’')
+  if not [".", "!", "?"].any(stop => unquoted.ends_with(stop)) { @sketch.text.push('.') }
+}
+
+fn Writer.subject(self) -> Text {
+  terms.by_sex(@person.sex, "She", "He", @person.name.familiar())
+}
+
+fn Writer.mention_all(edit self, ids: [Id]) -> Text {
+  @sketch.named.extend(ids)
+  join_with_and(ids.map(id => reference(@family, @register, id)))
+}
+
+fn Writer.introduce(edit self, id: Id, relation: Text?) {
+  @sketch.named.push(id)
+  name = @person.name.full()
+  @say(
+    if relation is some(phrase) { "{name} is {phrase}" } else { "{name} has no known tie to you" }
+  )
+}
+
+fn Writer.tell_birth(edit self, id: Id) {
+  parents = @family.tree.parents[id].filter(parent => parent.link is :birth)
+  names = @mention_all(parents.map(parent => parent.id))
+  birth = when_and_where(@person.birth)
+  match (birth.is_empty(), parents.is_empty()) {
+    (true, true) => {}
+    (true, false) => @say("{@subject()} was born to {names}")
+    (false, true) => @say("{@subject()} was born{birth}")
+    (false, false) =>
+      @say("{@subject()} was born{birth}, the {terms.child_word(@person.sex)} of {names}")
+  }
+}
+
+fn Writer.tell_partnership(edit self, partnership: Partnership) {
+  own = @person.name.familiar()
+  partner = @mention_all([partnership.partner])
+  start = when_and_where(partnership.start)
+  @say(
+    if partnership.is_marriage {
+      "{own} married {partner}{start}"
+    } else {
+      "{own} and {partner} became partners{start}"
+    }
+  )
+
+  end = when_and_where(partnership.end else return)
+  verb = if partnership.is_marriage { "divorced" } else { "separated" }
+  @say(if end.is_empty() { "They later {verb}" } else { "They {verb}{end}" })
+}
+
+fn Writer.tell_death(edit self, death: Event) {
+  // The name is used here, because a partner or a note may have come between.
+  own = @person.name.familiar()
+  details = when_and_where(death)
+  if details.is_empty() { return @say("{own} is no longer living") }
+  @say("{own} died{details}{age_at(@person.birth, death) else ""}")
+}
+
+fn age_at(birth: Event, death: Event) -> Text? {
+  match try dates.age(try birth.date, try death.date) {
+    :exactly(0) => ", in infancy"
+    :exactly(years) => ", aged {years}"
+    :roughly(0) => none
+    :roughly(years) => ", aged about {years}"
+  }
+}
+
+// Empty, or else begins with a space.
+fn when_and_where(event: Event) -> Text {
+  [event.date?.phrase(), event.place].filter_map(part => part.map(words => " {words}")).join("")
+}
+
+// The guess goes by spelling, so the file can give its own article, as in "an MP" or "the mayor".
+fn with_article(job: Str) -> Text {
+  lower = job.lower_ascii()
+  if ["a ", "an ", "the "].any(article => lower.starts_with(article)) { return job }
+  has_vowel_sound = lower.bytes.first() is some('a' | 'e' | 'i' | 'o' | 'u')
+    and not ["uni", "uro", "uti", "eu"].any(start => lower.starts_with(start))
+  if has_vowel_sound { "an {job}" } else { "a {job}" }
+}
