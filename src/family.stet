@@ -43,3 +43,11 @@ pub fn Event.sort_key(self) -> Int {
 pub fn Partnership.sort_key(self) -> Int {
   if @start.date is none and @end is some(end) { end.sort_key() } else { @start.sort_key() }
 }
+
+// As in " (b. about 1850, d. 1921)", to follow a name. It's empty if neither date is given.
+pub fn Person.lifespan(self) -> Text {
+  var parts = List<Text>()
+  if @birth.date is some(born) { parts.push("b. {born.brief()}") }
+  if @death?.date is some(died) { parts.push("d. {died.brief()}") }
+  if parts.is_empty() { "" } else { " ({parts.join(", ")})" }
+}

@@ -1,0 +1,113 @@
+import ./plain_text
+import ./sample_families { family_of, id_of, this_year }
+import ./sample_trees { Member, Tangle }
+
+const cousins_marry: List<Text> = [
+  "Top m; born: about 1800; died: 1870",
+  "Al m; parents: top",
+  "Bea f; parents: top",
+  "Cy m; parents: al",
+  "Di f; parents: bea",
+  "marriage cy di",
+  "Eve f; parents: di cy; born: 1890",
+]
+
+fn book_of(rows: [Text], reader: Str) -> Book {
+  family = family_of(rows.map(row => row[..]))
+  compose(edition.for_family(family), 0, id_of(family, reader))
+}
+
+test "the child of two cousins has one entry, and a cross-reference from the other line" {
+  blocks = book_of(cousins_marry, "eve").blocks
+  expect blocks.count(block => block is :entry(_, text) and text.starts_with("Eve Lee")) == 1
+  expect blocks.has(:children("Child of Cy Lee and Di Lee (No. 5):", [
+    Child { number: 6, text: "Eve Lee (b. 1890)", is_cross_reference: false },
+  ]))
+  expect blocks.has(:children("Child of Di Lee and Cy Lee (No. 4):", [
+    Child {
+      number: 6,
+      text: "Eve Lee (b. 1890): see No. 6, listed under Cy Lee (No. 4)",
+      is_cross_reference: true,
+    },
+  ]))
+  expect not blocks.any(block => block is :partner(_))
+}
+
+// Everyone is named after their position. Those from `first_living` on may be living.
+fn tangled_family(tangle: Tangle, first_living: Int = 9, year: Int = 1950) -> Family {
+  tree = tangle.tree()
+  var rows = List<Text>()
+  for id, parents in tree.parents {
+    life = if id < first_living {
+      "{1800 + id}; died: 1900"
+    } else {
+      "{id + 1} May {year + id} in Ur{year / 100}"
+    }
+
+    by_birth = parents.filter(parent => parent.link is :birth).map(parent => "p{parent.id}")
+    rows.push("P{id}; born: {life}; parents: {by_birth.join(" ")}")
+    for parent in parents.filter(parent => parent.link is :adoption) {
+      rows.push(
+        "adoption p{id} by p{parent.id}; adopted: {if id < first_living { 1850 } else { year + 10 }}"
+      )
+    }
+  }
+
+  family_of(rows.map(row => row[..]))
+}
+
+test "each descendant is in the book once, and under each parent who is" (
+  tangle: Tangle,
+  founder: Member,
+) {
+  family = tangled_family(tangle)
+  blocks = compose(edition.for_family(family), founder, 8).blocks
+  rows = blocks.flat_map(block => if block is :children(_, children) { copy children } else { [] })
+
+  var descendants: List<Id> = [founder]
+  for id, parents in family.tree.parents {
+    lines = parents.count(parent => descendants.has(parent.id))
+    if lines > 0 { descendants.push(id) }
+
+    name = "P{id} Lee"
+    numbers = blocks.filter_map(block => if block is :entry(n, text) and text.starts_with(name) {
+      n
+    } else {
+      none
+    })
+
+    own_rows = rows.filter(row => row.text.starts_with(name))
+    expect numbers.size == if descendants.has(id) { 1 } else { 0 }
+    expect own_rows.size == lines and own_rows.all(row => row.number == numbers[0])
+    expect own_rows.count(row => not row.is_cross_reference) == min(lines, 1)
+  }
+}
+
+fn shared_text(family: Family, reader: Id) -> Text {
+  plain_text.render(compose(edition.for_sharing(family, this_year), 0, reader))
+}
+
+test "a sharing edition reads the same whenever and wherever the living were born" (
+  tangle: Tangle,
+  first_living: Member,
+  reader: Member,
+) {
+  expect shared_text(tangled_family(tangle, first_living, 1950), reader)
+    == shared_text(tangled_family(tangle, first_living, 2001), reader)
+}
+
+test "an approximate year is never printed without its doubt" {
+  doubt = each("about", "before", "after", "between 1700 and")
+  family = family_of([
+    "Top; born: {doubt} 1801; died: {doubt} 1871",
+    "Al; parents: top; born: {doubt} 1831; died: {doubt} 1891",
+    "Bo; born: {doubt} 1833",
+    "marriage al bo; married: {doubt} 1851; divorced: {doubt} 1861",
+    "Cy; born: {doubt} 1853",
+    "adoption cy by al bo; adopted: {doubt} 1855",
+  ])
+  text = plain_text.render(compose(edition.for_family(family), 0, 3)).words().list().join(" ")
+  expect text.count("{doubt} 18") >= 9
+  expect text.count(" 18") == text.count("{doubt} 18")
+  expect text.count("aged ") == text.count("aged about ")
+}
