@@ -1,4 +1,5 @@
 // Arranges an edition's facts as a book, ready to be laid out in any format.
+import ./charts
 import ./edition { Edition }
 import ./family { Family }
 import ./register { Register }
@@ -15,6 +16,7 @@ pub type Block =
   | entry(number: Int, sketch: Text)
   | partner(sketch: Text)
   | children(caption: Text, List<Child>)
+  | chart(caption: Text, List<charts.Row>)
 
 // A cross-reference is for a child who was given their number under another parent.
 pub data Child { number: Int, text: Text, is_cross_reference: Bool }
@@ -31,6 +33,7 @@ pub fn compose(edition: Edition, founder: Id, reader: Id) -> Book {
   register = Register.new(family.tree, founder)
   var composer = Composer { family, register, relations: relations.to_reader(family, reader) }
   composer.add_preface(reader, edition.is_for_sharing)
+  composer.add_pedigree(reader)
   for position, entry in register.entries {
     if register.entries.get(position - 1)?.generation != entry.generation {
       composer.blocks.push(:heading("The {terms.ordinal(entry.generation)} generation"))
@@ -70,6 +73,13 @@ fn Composer.add_preface(edit self, reader: Id, is_for_sharing: Bool) {
   }
 }
 
+fn Composer.add_pedigree(edit self, reader: Id) {
+  if @family.tree.parents[reader].is_empty() { return }
+  @blocks.push(:heading("Your family tree"))
+  chart = charts.ancestors(@family, @register, reader)
+  @blocks.push(:chart("Each branch leads to a parent:", chart.rows))
+}
+
 fn Composer.add_entry(edit self, number: Int, id: Id) {
   @blocks.push(:entry(number, @sketch_of(id)))
 
@@ -80,6 +90,15 @@ fn Composer.add_entry(edit self, number: Int, id: Id) {
     if @register.number(partner) is none { @blocks.push(:partner(@sketch_of(partner))) }
   }
 
+  @add_children(id)
+  if not tree.grandchildren(id).is_empty() {
+    caption = "{@family.people[id].name.familiar()}'s children and grandchildren:"
+    @blocks.push(:chart(caption, charts.descendants(@family, @register, id).rows))
+  }
+}
+
+fn Composer.add_children(edit self, id: Id) {
+  tree = @family.tree
   broods = tree.children[id].group_by(
     child => (tree.is_adopted_by(child, id), tree.co_parents(child, id).sorted())
   )

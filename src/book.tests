@@ -33,6 +33,12 @@ test "the child of two cousins has one entry, and a cross-reference from the oth
   expect not blocks.any(block => block is :partner(_))
 }
 
+test "the reader's ancestors are charted, and so is each family with grandchildren" {
+  expect book_of(cousins_marry, "eve").blocks.filter_map(block => {
+    if block is :chart(_, rows) { rows[0].label.first_bytes(5) } else { none }
+  }) == ["6. Ev", "1. To", "2. Al", "3. Be"]
+}
+
 // Everyone is named after their position. Those from `first_living` on may be living.
 fn tangled_family(tangle: Tangle, first_living: Int = 9, year: Int = 1950) -> Family {
   tree = tangle.tree()
@@ -106,7 +112,10 @@ test "an approximate year is never printed without its doubt" {
     "Cy; born: {doubt} 1853",
     "adoption cy by al bo; adopted: {doubt} 1855",
   ])
-  text = plain_text.render(compose(edition.for_family(family), 0, 3)).words().list().join(" ")
+
+  // A date may be wrapped, and in a chart the next row begins with the tree's stems.
+  page = plain_text.render(compose(edition.for_family(family), 0, 3))
+  text = page.replace("│", " ").words().list().join(" ")
   expect text.count("{doubt} 18") >= 9
   expect text.count(" 18") == text.count("{doubt} 18")
   expect text.count("aged ") == text.count("aged about ")

@@ -29,6 +29,12 @@ fn render_block(block: Block) -> Text {
 
       "{hanging(margin, margin, caption)}{rows.join("")}"
     }
+    :chart(caption, rows) => {
+      drawn = rows.map(
+        row => hanging("{margin}  {row.branches}", "{margin}  {row.continuation}", row.label)
+      )
+      "{hanging(margin, margin, caption)}{drawn.join("")}"
+    }
   }
 }
 
@@ -38,7 +44,7 @@ fn centered(text: Str) -> Text {
 
 // The first row begins with `lead`, and the others with `indent`.
 fn hanging(lead: Str, indent: Str, text: Str) -> Text {
-  rows = wrap(text, page_width - max(lead.size, indent.size))
+  rows = wrap(text, page_width - max(lead.char_count(), indent.char_count()))
   "{lead}{rows.join("\n{indent}")}\n"
 }
 
