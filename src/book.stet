@@ -2,6 +2,7 @@
 import ./charts
 import ./edition { Edition }
 import ./family { Family }
+import ./name_list { Mentions }
 import ./register { Register }
 import ./relations
 import ./sketch
@@ -17,6 +18,7 @@ pub type Block =
   | partner(sketch: Text)
   | children(caption: Text, List<Child>)
   | chart(caption: Text, List<charts.Row>)
+  | names(List<name_list.Row>)
 
 // A cross-reference is for a child who was given their number under another parent.
 pub data Child { number: Int, text: Text, is_cross_reference: Bool }
@@ -26,6 +28,7 @@ type Composer {
   register: read Register,
   relations: List<Text?>,
   blocks: List<Block> = [],
+  mentions: Mentions = Mentions.new(),
 }
 
 pub fn compose(edition: Edition, founder: Id, reader: Id) -> Book {
@@ -41,6 +44,8 @@ pub fn compose(edition: Edition, founder: Id, reader: Id) -> Book {
 
     composer.add_entry(position + 1, entry.person)
   }
+
+  composer.add_name_list()
 
   Book {
     title: family.title else "A Family History",
@@ -74,20 +79,31 @@ fn Composer.add_preface(edit self, reader: Id, is_for_sharing: Bool) {
 }
 
 fn Composer.add_pedigree(edit self, reader: Id) {
+  @mentions.add([reader], none)
   if @family.tree.parents[reader].is_empty() { return }
   @blocks.push(:heading("Your family tree"))
   chart = charts.ancestors(@family, @register, reader)
   @blocks.push(:chart("Each branch leads to a parent:", chart.rows))
+  @mentions.add(chart.named, none)
+}
+
+fn Composer.add_name_list(edit self) {
+  @blocks.push(:heading("List of names"))
+  @blocks.push(:paragraph("The numbers are those of entries, and not of pages."))
+  @blocks.push(:names(@mentions.rows(@family, @register, @relations)))
 }
 
 fn Composer.add_entry(edit self, number: Int, id: Id) {
-  @blocks.push(:entry(number, @sketch_of(id)))
+  own = @write_sketch(id, number)
+  @blocks.push(:entry(number, own))
 
   tree = @family.tree
   var partners = Set.of(@family.people[id].partnerships.map(partnership => partnership.partner))
   for child in tree.children[id] { partners.extend(tree.co_parents(child, id)) }
   for partner in partners {
-    if @register.number(partner) is none { @blocks.push(:partner(@sketch_of(partner))) }
+    if @register.number(partner) is not none { continue }
+    text = @write_sketch(partner, number)
+    @blocks.push(:partner(text))
   }
 
   @add_children(id)
@@ -116,8 +132,10 @@ fn Composer.add_children(edit self, id: Id) {
   }
 }
 
-fn Composer.sketch_of(self, id: Id) -> Text {
-  sketch.write(@family, @register, id, @relations[id]).text
+fn Composer.write_sketch(edit self, id: Id, entry_number: Int) -> Text {
+  written = sketch.write(@family, @register, id, @relations[id])
+  @mentions.add(written.named, entry_number)
+  written.text
 }
 
 fn Composer.reference(self, id: Id) -> Text { sketch.reference(@family, @register, id) }

@@ -39,6 +39,36 @@ test "the reader's ancestors are charted, and so is each family with grandchildr
   }) == ["6. Ev", "1. To", "2. Al", "3. Be"]
 }
 
+test "the name list is in order, and says who each person is and where to look" {
+  rows: List<Text> = [
+    "Top m; born: about 1800",
+    "Zed m; parents: top",
+    "Émile m; parents: top",
+    "Fay f; parents: pa",
+    "Pa m",
+    "marriage fay zed",
+    "marriage fay émile",
+    "Me; parents: zed out",
+    "Out f; parents: gran",
+    "Gran f; parents: old",
+    "Old m",
+    "Stranger",
+  ]
+  page = plain_text.render(book_of(rows, "me"))
+  expect page.cut_text("not of pages.\n\n").1 == """
+    Lee, Émile, your uncle: No. 3
+    Lee, Fay, the wife of your father: under No. 2, 3
+    Lee, Gran, your grandmother: under No. 2
+    Lee, Me, you: No. 4
+    Lee, Old, your great-grandfather: at the front
+    Lee, Out, your mother: under No. 2, 4
+    Lee, Pa, the father of the wife of your father: under No. 2, 3
+    Lee, Top (b. about 1800), your grandfather: No. 1
+    Lee, Zed, your father: No. 2
+
+    """
+}
+
 // Everyone is named after their position. Those from `first_living` on may be living.
 fn tangled_family(tangle: Tangle, first_living: Int = 9, year: Int = 1950) -> Family {
   tree = tangle.tree()
@@ -86,6 +116,19 @@ test "each descendant is in the book once, and under each parent who is" (
     expect numbers.size == if descendants.has(id) { 1 } else { 0 }
     expect own_rows.size == lines and own_rows.all(row => row.number == numbers[0])
     expect own_rows.count(row => not row.is_cross_reference) == min(lines, 1)
+  }
+}
+
+test "the name list has just the people that the book names" (
+  tangle: Tangle,
+  founder: Member,
+  reader: Member,
+) {
+  page = plain_text.render(compose(edition.for_family(tangled_family(tangle)), founder, reader))
+  text = page.words().list().join(" ")
+  (body, some(list)) = text.cut_text("LIST OF NAMES") else panic("there's a name list")
+  for id in 0..9 {
+    expect list.count("Lee, P{id}") == min(body.count("P{id} Lee"), 1)
   }
 }
 

@@ -35,6 +35,12 @@ fn render_block(block: Block) -> Text {
       )
       "{hanging(margin, margin, caption)}{drawn.join("")}"
     }
+    :names(rows) => rows
+      .map(row => {
+        numbers = row.numbers.map(number => " {number}").join(",")
+        hanging("", margin, "{row.text}: {row.pointer()}{numbers}")
+      })
+      .join("")
   }
 }
 
