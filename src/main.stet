@@ -2,19 +2,23 @@
 import cli
 import io
 import time
-import ./book
+import ./book { Book }
 import ./edition { Edition }
 import ./family { Family }
 import ./family_file
 import ./plain_text
 import ./tree { Id }
+import ./web_page
 
 // Turns a file of relatives into a numbered family book.
 data Options {
-  from: Text?,  // whose descendants to list (by default, the ancestor who has the most)
-  share: Bool,  // make an edition for sharing, without the birth dates of the living
+  from: Text?,             // whose descendants to list (by default, the ancestor who has the most)
+  share: Bool,             // make an edition for sharing, without the birth dates of the living
+  format: Format = :text,  // html is for printing, or for reading in a browser
   command: Command,
 }
+
+type Format = text | html
 
 type Command =
   | book(file: cli.File, OneBook)  // write a book for one reader
@@ -24,7 +28,10 @@ data OneBook {
   out: cli.File?,  // where to save it (by default, it's printed)
 }
 
-Options is cli.Cli { from as "--from ID", command as "COMMAND" }
+Options is cli.Cli {
+  from as "--from ID", format as "--format", command as "COMMAND"
+}
+
 OneBook is cli.Cli { reader as "--for ID", out as "-o --out FILE" }
 
 table Failure      | exit_code: u8 {
@@ -70,6 +77,13 @@ fn choose_founder(family: Family, options: Options, descendant: Id) -> Id {
   }
 }
 
+fn render(composed: Book, format: Format) -> Text {
+  match format {
+    :text => plain_text.render(composed)
+    :html => web_page.render(composed)
+  }
+}
+
 // Every book is written through here. With no `out`, it's printed.
 fn deliver(text: Str, out: Path?, source: Path) {
   if out is some(path) {
@@ -87,7 +101,7 @@ fn write_one(file: cli.File, options: Options, request: OneBook) {
   reader = find_person(chosen.family, request.reader)
   founder = choose_founder(chosen.family, options, reader)
   deliver(
-    plain_text.render(book.compose(chosen, founder, reader)),
+    render(book.compose(chosen, founder, reader), options.format),
     request.out?.path(),
     file.path(),
   )

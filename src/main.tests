@@ -33,8 +33,10 @@ test "--from chooses whose descendants are listed" with scenarios {
 
 test "--share withholds the births of the living, and says which notes it left out" with scenarios {
   with_tool(() => {
-    whole = prose("book family --for lucy")
-    shared = prose("book family --for lucy --share")
+    format = each("text", "html")
+    whole = prose("book family --for lucy --format {format}")
+    shared = prose("book family --for lucy --format {format} --share")
+    expect shared.starts_with("<!doctype html>") == (format == "html")
     for secret in [
       "1951", "1953", "1958", "1979", "1981", "1982", "1988", "2014", "2017", "fifteen",
     ] {

@@ -1,0 +1,61 @@
+// Lays a book out as one HTML file, to print or to read in a browser.
+import markup
+import ./book { Block, Book, Child }
+import ./name_list
+
+const style: Html = embed "page_style.html"
+
+pub fn render(book: Book) -> Text {
+  subtitles: List<Html> = book.subtitles.map(text => paragraph(text))
+  blocks = book.blocks.map(block => render_block(block))
+  page: Html = """
+    <!doctype html>
+    <html lang="en">
+    <meta charset="utf-8">
+    <meta name="viewport" content="width=device-width, initial-scale=1">
+    <title>{book.title}</title>
+    {style}
+    <header><h1>{book.title}</h1>
+    {subtitles}</header>
+    {blocks}</html>
+
+    """
+  page.into_text()
+}
+
+fn paragraph(text: Str) -> Html { "<p>{text}</p>\n" }
+
+fn render_block(block: Block) -> Html {
+  match block {
+    :heading(text) => "<h2>{text}</h2>\n"
+    :paragraph(text) => paragraph(text)
+    :entry(number, sketch) => "<p class='entry' id='n{number}'><b>{number}.</b>{sketch}</p>\n"
+    :partner(sketch) => "<p class='partner'>{sketch}</p>\n"
+    :children(caption, children) => {
+      items = children.map(child => child_item(child))
+      "<figure><figcaption>{caption}</figcaption><ul>\n{items}</ul></figure>\n"
+    }
+    :chart(caption, rows) => {
+      drawn = rows.map(row => row.branches + row.label).join("\n")
+      "<figure><figcaption>{caption}</figcaption><pre>{drawn}</pre></figure>\n"
+    }
+    :names(rows) => {
+      items = rows.map(row => name_item(row))
+      "<ul>\n{items}</ul>\n"
+    }
+  }
+}
+
+fn child_item(child: Child) -> Html {
+  label = if child.is_cross_reference { child.text } else { "{child.number}. {child.text}" }
+  "<li><a href='#n{child.number}'>{label}</a></li>\n"
+}
+
+fn name_item(row: name_list.Row) -> Html {
+  var links = List<Html>()
+  for at, number in row.numbers {
+    links.push("{if at > 0 { "," } else { "" }} <a href='#n{number}'>{number}</a>")
+  }
+
+  "<li>{row.text}: {row.pointer()}{links}</li>\n"
+}
