@@ -18,14 +18,23 @@ data Options {
   command: Command,
 }
 
-type Format = text | html
+table Format | extension: Str {
+  text       | "txt"
+  html       | "html"
+}
 
 type Command =
-  | book(file: cli.File, OneBook)  // write a book for one reader
+  | book(file: cli.File, OneBook)     // write a book for one reader
+  | books(file: cli.File, ManyBooks)  // write a book for each grandchild
 
 data OneBook {
   reader: Text,    // who the book is for
   out: cli.File?,  // where to save it (by default, it's printed)
+}
+
+data ManyBooks {
+  grandparent: Text,  // whose grandchildren the books are for
+  into: cli.File,     // the folder to save them in
 }
 
 Options is cli.Cli {
@@ -33,6 +42,10 @@ Options is cli.Cli {
 }
 
 OneBook is cli.Cli { reader as "--for ID", out as "-o --out FILE" }
+
+ManyBooks is cli.Cli {
+  grandparent as "--grandchildren-of ID", into as "--into FOLDER"
+}
 
 table Failure      | exit_code: u8 {
   mistakes_in_file | 1
@@ -107,10 +120,33 @@ fn write_one(file: cli.File, options: Options, request: OneBook) {
   )
 }
 
+fn write_many(file: cli.File, options: Options, request: ManyBooks) {
+  chosen = load_edition(file, options)
+  grandparent = find_person(chosen.family, request.grandparent)
+  readers = chosen.family.tree.grandchildren(grandparent)
+  if readers.is_empty() {
+    fail stop(:bad_request, "{request.grandparent} has no grandchildren")
+  }
+
+  // All the books have one founder, so that cousins see the same numbers.
+  founder = choose_founder(chosen.family, options, grandparent)
+  folder = request.into.path()
+  io.make_folders(folder) catch e { fail stop(:write_failed, "{e}") }
+  for reader in readers {
+    // An ID has no dot, so a family edition can never take the name of one for sharing.
+    mark = if chosen.is_for_sharing { ".shared" } else { "" }
+    name = "{chosen.family.people[reader].key}{mark}.{options.format.extension}"
+    text = render(book.compose(chosen, founder, reader), options.format)
+    deliver(text, "{folder}/{name}", file.path())
+    Console.print(name)
+  }
+}
+
 fn main() -> u8 {
   options = cli.read<Options>("familybook") catch e { return cli.report(e) }
   match options.command {
     :book(file, request) => write_one(file, options, request)
+    :books(file, request) => write_many(file, options, request)
   } catch stopped {
     io.print_error(stopped.message)
     return stopped.failure.exit_code

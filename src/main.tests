@@ -57,6 +57,29 @@ test "a book is saved whole or not at all" with scenarios {
   })
 }
 
+test "each grandchild gets a book, and the two editions have different names" with scenarios {
+  with_tool(() => {
+    expect run_command("books family --grandchildren-of nora --into out")
+      == CommandResult { stdout: "lucy.txt\nowen.txt\n" }
+    expect run_command(
+      "books family --grandchildren-of nora --into out --share --format html"
+    ).stdout == "lucy.shared.html\nowen.shared.html\n"
+    expect read_file("out/owen.txt") == run_command("book family --for owen").stdout
+    expect read_file("out/lucy.shared.html")
+      == run_command("book family --for lucy --share --format html").stdout
+    expect run_command("books family --grandchildren-of kate --into out")
+      == CommandResult { exit_code: 2, stderr: "familybook: kate has no grandchildren\n" }
+  })
+}
+
+test "a family file that's named after a grandchild isn't overwritten" with scenarios {
+  with_tool(() => {
+    write_file("owen.txt", hartley)
+    expect run_command("books owen.txt --grandchildren-of nora --into .").exit_code == 2
+    expect read_file("owen.txt") == hartley.utf8()
+  })
+}
+
 test "the family file is never overwritten" with scenarios {
   with_tool(() => {
     expect run_command("book family --for lucy -o {each("family", "./family")}") == CommandResult {

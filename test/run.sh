@@ -23,3 +23,7 @@ for name in soft hard; do
   grep -q 'would overwrite' err
 done
 cmp family original
+
+printf 'person zoë\n name: Zoë Lee\n parents: bo\n' >> family
+"$PROGRAM" books family --grandchildren-of ann --into new/folder --format html
+grep -q 'A book for Zoë Lee' new/folder/zoë.html
