@@ -60,6 +60,8 @@ fn stop(failure: Failure, message: Str) -> Stop {
 }
 
 fn load_edition(file: cli.File, options: Options) -> Edition {
+  claim if succeeds { result.is_for_sharing == options.share }
+
   this_year = time.date(Clock.now()).year
   contents = io.read(file.path()) catch e { fail stop(:bad_request, "{e}") }
   whole = family_file.read(contents, this_year) catch mistakes {
@@ -99,6 +101,11 @@ fn render(composed: Book, format: Format) -> Text {
 
 // Every book is written through here. With no `out`, it's printed.
 fn deliver(text: Str, out: Path?, source: Path) {
+  // A book is only saved to a file that was just found not to be the family file.
+  claim before io.save_or_print(target, _) {
+    target is none or (target is some(path) and io.is_same_file(path, source) returned false)
+  }
+
   if out is some(path) {
     is_source = io.is_same_file(path, source) catch e { fail stop(:write_failed, "{e}") }
     if is_source {
@@ -143,6 +150,8 @@ fn write_many(file: cli.File, options: Options, request: ManyBooks) {
 }
 
 fn main() -> u8 {
+  claim never uses files except [io.read, io.make_folders, deliver]
+
   options = cli.read<Options>("familybook") catch e { return cli.report(e) }
   match options.command {
     :book(file, request) => write_one(file, options, request)
