@@ -1,0 +1,29 @@
+#!/bin/sh
+# Runs the built program on families far larger and deeper than anyone's research.
+set -eu
+
+# The numbers in names have six digits, since a name with a year in it is refused.
+
+# 100,000 descendants, three to a couple, each with a spouse from outside.
+awk 'BEGIN {
+  for (i = 1; i <= 100000; i++) {
+    printf "person p%d\n name: Pat%06d Lee\n born: about 1950\n", i, i
+    if (i > 1) printf " parents: p%d s%d\n", int((i + 1) / 3), int((i + 1) / 3)
+    printf "person s%d\n name: Sam%06d Roe\nmarriage p%d s%d\n", i, i, i, i
+  }
+}' > wide
+"$PROGRAM" book wide --for p100000 --share > book
+[ "$(grep -c '^[0-9]*\. ' book)" = 100000 ]
+if grep -m1 'about 1950' book; then exit 1; fi
+
+# 10,000 generations of two, who are both parents of the next two. The lines of descent double at
+# each one, so following every line would never end.
+awk 'BEGIN {
+  for (i = 0; i < 20000; i++) {
+    printf "person p%d\n name: Pat%06d Lee\n", i, i
+    if (i > 1) printf " parents: p%d p%d\n", i - i % 2 - 2, i - i % 2 - 1
+  }
+}' > deep
+"$PROGRAM" book deep --for p19999 --format html > book
+[ "$(grep -c "class='entry'" book)" = 19999 ]
+grep -q 'Pat000000 Lee is your 9997-times-great-grandparent' book
