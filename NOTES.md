@@ -2,9 +2,13 @@
 
 ## Open questions
 - **Who "may still be living"?** The spec doesn't say. Here it's anyone with no recorded death,
-  unless they were certainly born more than 125 years ago.
+  unless they were certainly born more than 125 years ago. "died: after 1990" isn't a recorded
+  death, since it's often written for someone who was last heard of then.
 - **Is the birth date all that a sharing edition should withhold?** Other facts can give it away,
-  so those are withheld too.
+  so those are withheld too, as listed below. Children stay in order of birth, so that all editions
+  have the same numbers, and that does show who is older.
+- **Is the family file already in some format, such as GEDCOM?** The spec names none, so the program
+  has its own, made for typing by hand.
 
 ## Rules that must always hold
 1. Every descendant gets one number and one full entry. Someone who descends through two lines is
@@ -14,3 +18,31 @@
 4. What the book calls a relative is what they really are to the reader.
 5. A mistake in my file is pointed out by its line, and never quietly turned into a wrong book.
 6. My research file is never overwritten.
+
+## Other rules
+- Adopted children are descendants, and are marked as adopted.
+- Someone with two lines of descent is numbered in the shorter, or else under the parent with the
+  lower number.
+- Children are numbered eldest first. Those with no birth date come last, in the file's order.
+- A descendant's partner or co-parent gets a sketch in that descendant's entry, and no number.
+- The name list has everyone that the book names, and nobody else in the file.
+- Only the closest relationship by birth is given, and an ancestor or a descendant is always called
+  that. If an adoption makes a closer one, both are given.
+- "Half" is only said when both people have two known parents and share just one.
+- An in-law is described through a relative, as in "the husband of your aunt".
+- "About" allows ten years either way, when deciding who may be living and which dates clash.
+- An age at death is "about" unless both days are known. There's none for a date with "before",
+  "after" or "between".
+- For anyone who may be living, a sharing edition also withholds the birthplace, the date and place
+  of an adoption, and all notes.
+- It leaves out anyone's note or occupation that has the birth year of someone who may be living.
+  Each note or occupation that's left out is reported by its line, unless it was marked private.
+- It withholds a birth or death date that's the same as the birth date of a child, brother or sister
+  who may be living, as with a twin or a death in childbirth.
+- No book is written from a file with a mistake. That includes someone who is their own ancestor, a
+  date in a future year, an event before a person's birth or after their death, and a child born
+  before a birth parent. Clashing dates are reported once the other mistakes are mended.
+- A year has four digits, and can't be part of a name or a place. 3/4/1921 is refused as ambiguous.
+- A field that's left blank counts as not given. IDs ignore case.
+- `books` names each file after the grandchild's ID, as lucy.txt or lucy.shared.txt. Both commands
+  replace a book that's already there.
