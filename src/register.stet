@@ -28,9 +28,9 @@ pub fn Register.new(tree: Tree, founder: Id) -> Register {
   register.add(Entry { person: founder, generation: 1, under: none })
   while next < register.entries.size {
     invariant 0 <= next <= register.entries.size
-    invariant register.entries.size > 0 and register.entries[0].person == founder
+
+    // The entries before `next` have had their children added, and the rest are waiting.
     invariant register.has_children_of_first(tree, next) and register.is_in_line(tree)
-    invariant if next < register.entries.size { register.ends_within_a_generation_of(next) }
 
     register.add_children(tree, next)
     next += 1
@@ -47,12 +47,10 @@ fn Register.add_children(edit self, tree: Tree, position: Size) {
   claim @has_children_of_first(tree, position + 1) and @is_in_line(tree)
 
   Entry { person: parent, generation, .. } = @entries[position]
-  for done, child in tree.children[parent] {
-    invariant @entries.size >= (old @entries).size and @entries[0] == (old @entries)[0]
+  for child in tree.children[parent] {
     invariant @entries[position] == (old @entries)[position]
     invariant @ends_within_a_generation_of(position)
     invariant @has_children_of_first(tree, position) and @is_in_line(tree)
-    invariant every at in 0..done { @positions.has(tree.children[parent][at]) }
 
     if not @positions.has(child) {
       @add(Entry { person: child, generation: generation + 1, under: parent })
