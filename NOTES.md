@@ -43,6 +43,7 @@
   date in a future year, an event before a person's birth or after their death, and a child born
   before a birth parent. Clashing dates are reported once the other mistakes are mended.
 - A year has four digits, and can't be part of a name or a place. 3/4/1921 is refused as ambiguous.
+- A line under a note that reads like the start of a record, such as `person b`, is a mistake.
 - A field that's left blank counts as not given. IDs ignore case.
 - `books` names each file after the grandchild's ID, as lucy.txt or lucy.shared.txt. Both commands
   replace a book that's already there.

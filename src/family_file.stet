@@ -69,7 +69,7 @@ fn Loader.report(edit self, line: Int, take message: Text) {
 // A person with a mistake is still added, so that the lines that name them aren't reported too.
 fn Loader.add_person(edit self, record: Record) {
   key = unicode.name_key(record.subject)
-  if not is_key(key) {
+  if not outline.is_id(key) {
     @report(record.line, "a person needs an ID of letters, digits, - and _, as in \"person ann2\"")
   } else if @ids.get(key) is some(other) {
     @report(record.line, "the ID {key} is already used on line {@people[other].line}")
@@ -90,14 +90,6 @@ fn Loader.add_person(edit self, record: Record) {
 
   @people.push(person)
   @parents.push([])
-}
-
-// An ID is also used as the name of a file.
-fn is_key(key: Str) -> Bool {
-  not key.is_empty()
-    and key != "and"
-    and key != "by"
-    and key.bytes.all(b => b >= 0x80 or b.is_letter() or b.is_digit() or b is '-' | '_')
 }
 
 fn notes_under(record: Record, labels: [Label]) -> List<Note> {

@@ -68,6 +68,12 @@ fn Outline.add_line(edit self, line: Int, bytes: [u8], note_indent: Int?) -> Int
   }
 
   if note_indent is some(outer) and indent > outer {
+    // If a record were taken as part of the note, its fields would go to the person above.
+    if looks_like_heading(text) {
+      advice = "Indent it less to start a record, or move a word up to go on with the note"
+      fail Refusal { message: "this looks like a record, but it's indented under a note. {advice}" }
+    }
+
     @continue_note(text)
     return note_indent
   }
@@ -83,6 +89,32 @@ fn Outline.add_line(edit self, line: Int, bytes: [u8], note_indent: Int?) -> Int
 
   @records.push(Record { line, kind, subject: subject else "" })
   none
+}
+
+// Tells "person b" or "marriage ann and tom" from prose that begins with the same word, such as
+// "person of some means" or "marriage ended badly."
+fn looks_like_heading(text: Str) -> Bool {
+  plain = text.cut('#').0.lower_ascii().replace(",", " ").replace(":", " ")
+  words = plain.words().list()
+  kind = Kind.from_name(words.first() else return false) else return false
+  ids = words[1..].filter(word => word is not "and" | "by")
+  if ids.any(word => word is "of" | "to" | "in" | "who" | "with" | "was" or not is_id(word)) {
+    return false
+  }
+
+  match kind {
+    :person => ids.size == 1
+    :marriage | :partnership => ids.size == 2
+    :adoption => ids.size >= 2 and words.has("by")
+  }
+}
+
+// An ID is also used as the name of a file.
+pub fn is_id(word: Str) -> Bool {
+  not word.is_empty()
+    and word != "and"
+    and word != "by"
+    and word.bytes.all(b => b >= 0x80 or b.is_letter() or b.is_digit() or b is '-' | '_')
 }
 
 fn label_named(text: Str) -> Label? {

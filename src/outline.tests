@@ -39,6 +39,36 @@ test "a note goes on over lines that are indented deeper, but never swallows a f
     == ["She was a person of one motto: thrift.", "1900"]
 }
 
+test "a record that's indented under a note is reported, and isn't made part of it" {
+  label = each("note", "private note")
+  heading = each(
+    "person b",
+    "Person Zoë2  # her sister",
+    "person: b",
+    "marriage a and b",
+    "partnership a, b",
+    "adoption b by a",
+    "adoption b by a and c",
+  )
+  found = mistakes_in("person a\n  {label}: She\n    sang.\n    {heading}\n    died: 1999\n")
+  expect found.size == 1 and found[0].starts_with("4: this looks like a record")
+}
+
+test "prose that only begins like a record goes on with the note" {
+  prose = each(
+    "person.",
+    "person alive.",
+    "person everyone turned to",
+    "marriage to Tom",
+    "marriage ended badly.",
+    "adoption by neighbours",
+    "adoption papers never came",
+    ",",
+  )
+  expect outline_of("person a\n  note: The\n    {prose}").records[0].fields[0].value
+    == "The {prose}"
+}
+
 test "a blank field isn't given" {
   expect outline_of("person ann\n  died:\n").records[0].field(:died) is none
 }
