@@ -135,7 +135,7 @@ pub fn years_in(text: Str) -> List<time.Year> {
   unicode.split_where(text, c => not c.is_digit()).filter_map(digits => parse_year(digits))
 }
 
-fn parse_month(word: Str) -> time.Month? {
+pub fn parse_month(word: Str) -> time.Month? {
   if word.size < 3 { return none }
   time.Month.of(1 + try time.month_names.find_where(name => name.lower_ascii().starts_with(word)))
 }

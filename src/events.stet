@@ -1,5 +1,6 @@
 // Reads when and where something happened.
 import ./dates
+import ./doubts
 import ./family { Event }
 
 // Reads a date, a place or both, as in "about 1850 in Leeds". "yes" and "unknown" give neither.
@@ -9,8 +10,13 @@ pub fn parse(text: Str) -> Event? {
   // A date that was mistyped, or typed after the place, mustn't pass as the name of a place. It
   // would be printed in every edition, and in "1850 in Leeds, or 1851" the doubt would be lost.
   if event.place is some(place) and not dates.years_in(place).is_empty() { return none }
+
+  // Nor must the "at a guess" of "3 May 1850 at a guess", or the date would be taken as exact.
+  if event.date is not none and is_place_doubtful(event) { return none }
   event
 }
+
+fn is_place_doubtful(event: Event) -> Bool { event.place is some(place) and doubts.is_in(place) }
 
 fn split(text: Str) -> Event? {
   words = text.words().list()
@@ -43,5 +49,22 @@ expect parts("unknown near York") == ("", "near York")
 expect parts("yes") == ("", "")
 expect parse(each("no", "in", "1850 in", "Leeds", "in Leeds on 3 May 1990", "in Mai 1990")) is none
 expect parse("1850 in Leeds, or 1851") is none
+expect parts("in Leeds, probably") == ("", "in Leeds, probably")
+expect parts("1850 in childbirth") == ("in 1850", "in childbirth")
+
+test "doubt about a date isn't taken for its place" {
+  date = each("3 May 1850", "in 1850", "about 1850")
+  doubt = each(
+    "at a guess",
+    "at the latest",
+    "at the earliest",
+    "in all likelihood",
+    "near enough",
+    "in Leeds at a guess",
+    "in Leeds, I think",
+    "in Leeds?",
+  )
+  expect parse("{date} {doubt}") is none
+}
 
 test "any text is read or refused" (text: Text) { _ = parse(text) }

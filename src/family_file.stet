@@ -2,6 +2,7 @@
 import unicode
 import ./chronology
 import ./dates
+import ./doubts
 import ./events
 import ./family { Adoption, Event, Family, Note, Partnership, Person, Sex }
 import ./names { Name }
@@ -138,7 +139,12 @@ fn Loader.event(edit self, record: Record, label: Label) -> Event? {
   field = try record.field(label)
   event = events.parse(field.value)
   if event is none {
-    advice = "Write a date and then a place, as in \"3 May 1850 in Leeds\" or \"about 1850\""
+    advice = if doubts.is_in(field.value) {
+      "Write an unsure date as \"about 1850\" or \"before 1850\", and put other doubts in a note"
+    } else {
+      "Write a date and then a place, as in \"3 May 1850 in Leeds\" or \"about 1850\""
+    }
+
     @report(field.line, "can't read \"{field.value}\". {advice}")
   }
 

@@ -58,6 +58,7 @@ test "each kind of mistake is reported on its own line" {
     ("person b\nname: B /C", "4: expected a name such as"),
     ("sex: boy", "3: expected female, male"),
     ("born: 3/4/1990", "3: can't read \"3/4/1990\""),
+    ("born: 1850 at a guess", "3: can't read \"1850 at a guess\". Write an unsure date as"),
     ("died: no", "3: can't read \"no\""),
     ("parents: b", "3: nobody has the ID b"),
     ("parents: a", "1: a is their own ancestor: a, child of a"),
