@@ -3,7 +3,8 @@
 ## Open questions
 - **Who "may still be living"?** The spec doesn't say. Here it's anyone with no recorded death,
   unless they were certainly born more than 125 years ago. "died: after 1990" isn't a recorded
-  death, since it's often written for someone who was last heard of then.
+  death, since it's often written for someone who was last heard of then. Nor is
+  "died: unknown", which may mean "I don't know whether".
 - **Is the birth date all that a sharing edition should withhold?** Other facts can give it away,
   so those are withheld too, as listed below. Children stay in order of birth, so that all editions
   have the same numbers, and that does show who is older.
@@ -44,6 +45,8 @@
   before a birth parent. Clashing dates are reported once the other mistakes are mended.
 - A year has four digits, and can't be part of a name or a place. 3/4/1921 is refused as ambiguous.
 - A line under a note that reads like the start of a record, such as `person b`, is a mistake.
+- With no date, a death, divorce or separation that has "unknown" or a word of doubt is a mistake,
+  since it may not have happened. The exception is "died: unknown" by itself.
 - A field that's left blank counts as not given. IDs ignore case.
 - `books` names each file after the grandchild's ID, as lucy.txt or lucy.shared.txt. Both commands
   replace a book that's already there.

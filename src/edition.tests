@@ -13,6 +13,8 @@ test "a birth date is withheld unless the person is known to be dead" {
     "born: before 1950",
     "born: between 1850 and 1902",
     "born: 1950; died:",
+    "born: 3 May 1990; died: unknown",
+    "born: 3 May 1990; died: Unknown",
     "born: 1950; died: after 1990",
   )
   expect shared_people(["Ann; {facts}"])[0].birth == Event {}
@@ -24,6 +26,9 @@ test "the dead keep all their facts" {
     "born: about 1891",
     "born: 1990 in Leeds; died: yes",
     "born: 1990; died: before 2020",
+    "born: 1990; died: in York",
+    "born: 1990; died: 2001 in an unknown place",
+    "born: 1850; died: unknown",
     "born: 1850; died: after 1900",
   )
   family = family_of(["Ann; {facts}; note: Sang in 1990.; occupation: cook"])

@@ -16,6 +16,12 @@ pub fn parse(text: Str) -> Event? {
   event
 }
 
+// Whether it's unclear that the event happened at all. With no date, "unknown" or "in all
+// likelihood" may be said of that, and not of when or where.
+pub fn may_not_have_happened(text: Str, event: Event) -> Bool {
+  event.date is none and (text.lower_ascii().contains("unknown") or is_place_doubtful(event))
+}
+
 fn is_place_doubtful(event: Event) -> Bool { event.place is some(place) and doubts.is_in(place) }
 
 fn split(text: Str) -> Event? {

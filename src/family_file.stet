@@ -84,7 +84,7 @@ fn Loader.add_person(edit self, record: Record) {
     name: @name(record) else Name {},
     sex: @sex(record),
     birth: @event(record, :born) else Event {},
-    death: @event(record, :died),
+    death: @death(record),
     occupations: notes_under(record, [:occupation]),
     notes: notes_under(record, [:note, :private_note]),
   }
@@ -151,6 +151,26 @@ fn Loader.event(edit self, record: Record, label: Label) -> Event? {
   event
 }
 
+// "died: unknown" may be about when or about whether. If it's taken as saying nothing, the book is
+// right either way.
+fn Loader.death(edit self, record: Record) -> Event? {
+  if (try record.field(:died)).value.lower_ascii() == "unknown" { return none }
+  @ending(record, :died)
+}
+
+// A death, a divorce or a separation. The book takes it that one happened just from its field.
+fn Loader.ending(edit self, record: Record, label: Label) -> Event? {
+  field = try record.field(label)
+  event = try @event(record, label)
+  if events.may_not_have_happened(field.value, event) {
+    advice = "Write \"yes\", a date or a place if it did, or else leave it blank"
+    @report(field.line, "\"{field.value}\" doesn't say whether this happened. {advice}")
+    return none
+  }
+
+  event
+}
+
 // Reads "ann", "ann and tom" or "ann, tom".
 fn Loader.people_named(edit self, line: Int, text: Str) -> List<Id>? {
   keys = unicode.name_key(text).replace(",", " ")
@@ -182,7 +202,7 @@ fn Loader.add_birth_parents(edit self, child: Id, record: Record) {
 
 fn Loader.add_partnership(edit self, record: Record, start_label: Label, end_label: Label) {
   start = @event(record, start_label) else Event {}
-  end = @event(record, end_label)
+  end = @ending(record, end_label)
   couple = @people_named(record.line, record.subject) else return
   [first, second] = couple else return @report(
     record.line,

@@ -29,7 +29,7 @@ const sample = """
     name: Tom Lee
   marriage ann and tom
     married: 1875
-    divorced: unknown
+    divorced: yes
   partnership cy, bo
   """
 
@@ -60,6 +60,12 @@ test "each kind of mistake is reported on its own line" {
     ("born: 3/4/1990", "3: can't read \"3/4/1990\""),
     ("born: 1850 at a guess", "3: can't read \"1850 at a guess\". Write an unsure date as"),
     ("died: no", "3: can't read \"no\""),
+    ("died: in all likelihood", "3: \"in all likelihood\" doesn't say whether this happened"),
+    ("died: yes, in theory", "3: \"yes, in theory\" doesn't say whether"),
+    ("died: unknown, in Peru", "3: \"unknown, in Peru\" doesn't say whether"),
+    ("died: unknown,", "3: \"unknown,\" doesn't say whether"),
+    ("person b\nname: B\nmarriage a b\ndivorced: unknown", "6: \"unknown\" doesn't say whether"),
+    ("person b\nname: B\npartnership a b\nseparated: unknown", "6: \"unknown\" doesn't say"),
     ("parents: b", "3: nobody has the ID b"),
     ("parents: a", "1: a is their own ancestor: a, child of a"),
     (

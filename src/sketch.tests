@@ -33,6 +33,7 @@ test "a full life is told in order" {
 test "a sketch says only what's known" {
   (facts, expected) = each(
     ("parents: top", "Al was born to Top Lee (No. 1)."),
+    ("born: 1990; died: unknown", "Al was born in 1990."),
     ("died: yes", "Al is no longer living."),
     (
       "born: about 1850; died: 3 May 1921",
