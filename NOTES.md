@@ -41,8 +41,10 @@
 - It withholds a birth or death date that's the same as the birth date of a child, brother or sister
   who may be living, as with a twin or a death in childbirth.
 - No book is written from a file with a mistake. That includes someone who is their own ancestor, a
-  date in a future year, an event before a person's birth or after their death, and a child born
-  before a birth parent. Clashing dates are reported once the other mistakes are mended.
+  date that names a future year, and an event outside a person's lifetime, which is at most 125
+  years. A birth or an adoption has to be in the parent's lifetime too, though a birth may be up to
+  a year after the death of a parent who isn't female. Clashing dates are reported once the other
+  mistakes are mended.
 - A year has four digits, and can't be part of a name or a place. 3/4/1921 is refused as ambiguous.
 - A line under a note that reads like the start of a record, such as `person b`, is a mistake.
 - With no date, a death, divorce or separation that has "unknown" or a word of doubt is a mistake,

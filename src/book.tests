@@ -75,7 +75,7 @@ fn tangled_family(tangle: Tangle, first_living: Int = 9, year: Int = 1950) -> Fa
   var rows = List<Text>()
   for id, parents in tree.parents {
     life = if id < first_living {
-      "{1800 + id}; died: 1900"
+      "{1900 + id}; died: 2020"
     } else {
       "{id + 1} May {year + id} in Ur{year / 100}"
     }
@@ -84,7 +84,7 @@ fn tangled_family(tangle: Tangle, first_living: Int = 9, year: Int = 1950) -> Fa
     rows.push("P{id}; born: {life}; parents: {by_birth.join(" ")}")
     for parent in parents.filter(parent => parent.link is :adoption) {
       rows.push(
-        "adoption p{id} by p{parent.id}; adopted: {if id < first_living { 1850 } else { year + 10 }}"
+        "adoption p{id} by p{parent.id}; adopted: {if id < first_living { 1940 } else { year + 10 }}"
       )
     }
   }

@@ -1,5 +1,6 @@
 // Finds dates that can't be right. A slip of a century could make a living person look long dead.
-import ./family { Event, Family, Person }
+import ./dates { Years }
+import ./family { Event, Family, Person, longest_life_years }
 import ./outline { Mistake }
 
 pub fn mistakes(family: Family, this_year: Int) -> List<Mistake> {
@@ -8,9 +9,12 @@ pub fn mistakes(family: Family, this_year: Int) -> List<Mistake> {
     var report = Report { person, this_year }
     report.check_life()
     for parent in family.tree.parents[id] {
-      other = family.people[parent.id]
-      if parent.link is :birth and is_out_of_order(other.birth, person.birth) {
-        report.add(person.line, "birth is before that of their parent {other.key}")
+      if parent.link is :birth { report.check_birth_parent(family.people[parent.id]) }
+    }
+
+    for adoption in person.adoptions {
+      for parent in adoption.parents {
+        report.check_adopter(adoption.line, family.people[parent], adoption.event)
       }
     }
 
@@ -44,20 +48,53 @@ fn Report.check_life(edit self) {
 }
 
 fn Report.check_event(edit self, line: Int, what: Str, event: Event) {
-  if @is_future(event) {
-    @add(line, "{what} is in the future")
-  } else if is_out_of_order(@person.birth, event) {
-    @add(line, "{what} is before their birth")
-  } else if @person.death is some(death) and is_out_of_order(event, death) {
-    @add(line, "{what} is after their death")
+  if @is_future(event) { return @add(line, "{what} is in the future") }
+  found = clash(@person, event) else return
+  match found {
+    :before_birth => @add(line, "{what} is before their birth")
+    :after_death => @add(line, "{what} is after their death")
+    :after_longest_life => @add(line, "{what} is over {longest_life_years} years after their birth")
+  }
+}
+
+fn Report.check_birth_parent(edit self, parent: Person) {
+  // A father may die before his child is born.
+  grace_years: Years = if parent.sex is :female { 0 } else { 1 }
+  found = clash(parent, @person.birth, grace_years) else return
+  when = match found {
+    :before_birth => "before that"
+    :after_death => "after the death"
+    :after_longest_life => "over {longest_life_years} years after that"
+  }
+
+  @add(@person.line, "birth is {when} of their parent {parent.key}")
+}
+
+fn Report.check_adopter(edit self, line: Int, adopter: Person, adoption: Event) {
+  if clash(adopter, adoption) is not none {
+    @add(line, "adoption isn't in the lifetime of {adopter.key}")
   }
 }
 
 fn Report.is_future(self, event: Event) -> Bool {
-  event.date is some(date) and date.is_certainly_after_year(@this_year)
+  event.date is some(date) and date.last_year_named() > @this_year
 }
 
-// Vague dates get the benefit of the doubt.
-fn is_out_of_order(first: Event, second: Event) -> Bool {
-  first.date is some(a) and second.date is some(b) and b.is_certainly_before(a)
+type Clash = before_birth | after_death | after_longest_life
+
+// Why the event can't have been in the person's lifetime, or within `grace_years` after it.
+fn clash(person: Person, event: Event, grace_years: Years = 0) -> Clash? {
+  if is_out_of_order(person.birth, event) { return :before_birth }
+  if person.death is some(death) and is_out_of_order(event, death, grace_years) {
+    return :after_death
+  }
+
+  if is_out_of_order(event, person.birth, longest_life_years) { return :after_longest_life }
+  none
+}
+
+// Whether `second` is more than `by_years` before `first`. Vague dates get the benefit of the
+// doubt.
+fn is_out_of_order(first: Event, second: Event, by_years: Years = 0) -> Bool {
+  first.date is some(a) and second.date is some(b) and b.is_certainly_before(a, by_years)
 }

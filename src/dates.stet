@@ -20,6 +20,8 @@ pub type Date { form: Form }
 // A day written as the number YYYYMMDD, which is only good for comparing.
 pub type Stamp = Int
 
+pub type Years = Int where 0 <= it <= 9999
+
 fn Period.first(self) -> Stamp { @year * 10_000 + max(@month, 1) * 100 + max(@day, 1) }
 
 fn Period.last(self) -> Stamp {
@@ -46,12 +48,17 @@ fn Date.latest(self) -> Stamp? {
   }
 }
 
-pub fn Date.is_certainly_before(self, other: Date) -> Bool {
-  @latest() is some(end) and other.earliest() is some(start) and end < start
+// Whether this is more than `by_years` before `other`, whichever days the two really are.
+pub fn Date.is_certainly_before(self, other: Date, by_years: Years = 0) -> Bool {
+  @latest() is some(end) and other.earliest() is some(start) and end + by_years * 10_000 < start
 }
 
-pub fn Date.is_certainly_after_year(self, year: Int) -> Bool {
-  @earliest() is some(start) and start / 10_000 > year
+// The last year that the date names, whatever its doubt.
+pub fn Date.last_year_named(self) -> time.Year {
+  match @form {
+    :exact(period) | :about(period) | :before(period) | :after(period) => period.year
+    :between(_, period) => period.year
+  }
 }
 
 pub fn Date.is_certainly_before_year(self, year: Int) -> Bool {

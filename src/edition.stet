@@ -1,11 +1,8 @@
 // Decides what an edition may say. A book is written from an Edition alone, so a fact that's taken
 // out here can't turn up in a sketch, a chart, the name list or an age.
 import ./dates { Date }
-import ./family { Adoption, Event, Family, Note, Person }
+import ./family { Adoption, Event, Family, Note, Person, longest_life_years }
 import ./tree { Id }
-
-// Nobody is known to have lived past 122.
-const longest_life_years = 125
 
 pub type Edition { pub readonly family: Family, pub readonly is_for_sharing: Bool }
 

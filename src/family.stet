@@ -4,6 +4,9 @@ import ./dates { Date }
 import ./names { Name }
 import ./tree { Id, Tree }
 
+// Nobody is known to have lived past 122.
+pub const longest_life_years = 125
+
 pub type Sex = female | male | unstated
 
 // A place keeps its preposition, as in "in Leeds" or "at sea".

@@ -93,6 +93,17 @@ test "dates that can't be right are refused" {
   (lines, expected) = each(
     ("born: 2028", "5: b's birth is in the future"),
     ("died: 2099", "5: b's death is in the future"),
+    ("died: before 2099", "5: b's death is in the future"),
+    ("died: between 2020 and 2099", "5: b's death is in the future"),
+    ("died: about 2030", "5: b's death is in the future"),
+    ("born: 2022\nparents: a", "5: b's birth is after the death of their parent a"),
+    ("born: 1890\ndied: 2016", "5: b's death is over 125 years after their birth"),
+    (
+      "born: 1880\nmarriage a b\nmarried: 2015",
+      "8: b's marriage is over 125 years after their birth",
+    ),
+    ("adoption b by a\nadopted: 1959", "7: b's adoption isn't in the lifetime of a"),
+    ("adoption b by a\nadopted: 2021", "7: b's adoption isn't in the lifetime of a"),
     ("born: 1950\ndied: 1949", "5: b's death is before their birth"),
     ("born: 1890\nparents: a", "5: b's birth is before that of their parent a"),
     ("marriage a b\nmarried: 1959", "7: a's marriage is before their birth"),
@@ -112,9 +123,30 @@ test "dates that could be right are accepted" {
     "born: 3 May 1950\ndied: 1950",
     "born: 2021\nparents: a",
     "born: 1959\nadoption b by a",
+    "adoption b by a\nadopted: 2020",
+    "born: 1890\ndied: 2015",
+    "died: before 2027",
   )
   expect mistakes_in("person a\nname: A\nborn: 1960\ndied: 2020\nperson b\nname: B\n{lines}")
     .is_empty()
+}
+
+test "a child is born in their mother's lifetime, and within a year of their father's" {
+  after_death = "1: c's birth is after the death of their parent p"
+  (parent, born, expected): (Str, Str, List<Text>) = each(
+    ("sex: f\ndied: 1650", "1790", [after_death]),
+    ("sex: f\ndied: 3 May 1650", "4 May 1650", [after_death]),
+    ("sex: f\ndied: before 1650", "about 1661", [after_death]),
+    ("sex: m\ndied: 3 May 1650", "4 May 1651", [after_death]),
+    ("born: 1620", "1790", ["1: c's birth is over 125 years after that of their parent p"]),
+    ("sex: f\ndied: 3 May 1650", "3 May 1650", []),
+    ("sex: f\ndied: about 1650", "1660", []),
+    ("sex: f\ndied: after 1650", "1690", []),
+    ("sex: f\ndied: yes", "1790", []),
+    ("sex: m\ndied: 3 May 1650", "3 May 1651", []),
+  )
+  expect mistakes_in("person c\nname: C\nborn: {born}\nparents: p\nperson p\nname: P\n{parent}")
+    == expected
 }
 
 test "a damaged file is read or refused" (position: u16, new_byte: u8?) {
