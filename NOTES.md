@@ -36,7 +36,8 @@
   "after" or "between".
 - For anyone who may be living, a sharing edition also withholds the birthplace, the date and place
   of an adoption, and all notes.
-- It leaves out anyone's note or occupation that has the birth year of someone who may be living.
+- It leaves out anyone's note or occupation that has the birth year of someone who may be living,
+  in full or as in '90 and 3/5/90, or their birthday without a year, as in "3 May".
   Each note or occupation that's left out is reported by its line, unless it was marked private.
 - It withholds a birth or death date that's the same as the birth date of a child, brother or sister
   who may be living, as with a twin or a death in childbirth.

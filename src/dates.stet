@@ -7,11 +7,14 @@ import unicode
 const about_slack_years = 10
 
 // A day, a whole month or a whole year. A month or a day of 0 wasn't given.
-type Period { year: time.Year, month: MonthOrNone = 0, day: DayOrNone = 0 }
-  where month != 0 or day == 0
+pub type Period {
+  pub readonly year: time.Year,
+  pub readonly month: MonthOrNone = 0,
+  pub readonly day: DayOrNone = 0,
+} where month != 0 or day == 0
 
-type MonthOrNone = Int where 0 <= it <= 12
-type DayOrNone = Int where 0 <= it <= 31
+pub type MonthOrNone = Int where 0 <= it <= 12
+pub type DayOrNone = Int where 0 <= it <= 31
 
 type Form = exact(Period) | about(Period) | before(Period) | after(Period) | between(Period, Period)
 
@@ -51,6 +54,15 @@ fn Date.latest(self) -> Stamp? {
 // Whether this is more than `by_years` before `other`, whichever days the two really are.
 pub fn Date.is_certainly_before(self, other: Date, by_years: Years = 0) -> Bool {
   @latest() is some(end) and other.earliest() is some(start) and end + by_years * 10_000 < start
+}
+
+// What the date names, without its doubt. That's never to be printed, so package.stet limits who
+// may ask.
+pub fn Date.periods(self) -> List<Period> {
+  match @form {
+    :exact(period) | :about(period) | :before(period) | :after(period) => [period]
+    :between(from, to) => [from, to]
+  }
 }
 
 // The last year that the date names, whatever its doubt.

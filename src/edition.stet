@@ -1,5 +1,6 @@
 // Decides what an edition may say. A book is written from an Edition alone, so a fact that's taken
 // out here can't turn up in a sketch, a chart, the name list or an age.
+import ./clues { Clue }
 import ./dates { Date }
 import ./family { Adoption, Event, Family, Note, Person, longest_life_years }
 import ./tree { Id }
@@ -20,7 +21,7 @@ pub fn for_sharing(whole: Family, this_year: Int) -> Edition {
   people = List.filled_by(whole.people.size, id => {
     person = whole.people[id]
     giveaways = secrets.dates_in_family_of(whole, id)
-    shared_facts(person, this_year, secrets.years, giveaways)
+    shared_facts(person, this_year, secrets.clues, giveaways)
   })
 
   Edition { family: Family { ..whole, people }, is_for_sharing: true }
@@ -47,12 +48,7 @@ fn may_be_living(person: Person, this_year: Int) -> Bool {
   person.birth.date?.is_certainly_before_year(this_year - longest_life_years) != true
 }
 
-fn shared_facts(
-  person: Person,
-  this_year: Int,
-  secret_years: Set<Int>,
-  giveaways: [Date],
-) -> Person {
+fn shared_facts(person: Person, this_year: Int, secret: Set<Clue>, giveaways: [Date]) -> Person {
   claim is_safe_to_share(result, person, this_year)
 
   // The dead keep their birth date, unless it's a living relative's too.
@@ -62,7 +58,7 @@ fn shared_facts(
     result.birth == person.birth
   }
 
-  occupations = person.occupations.filter(note => not mentions_any(note, secret_years))
+  occupations = person.occupations.filter(note => not mentions_any(note, secret))
   if may_be_living(person, this_year) {
     // An adoption is often within weeks of the birth.
     adoptions = person.adoptions.map(adoption => Adoption { ..adoption, event: Event {} })
@@ -74,14 +70,12 @@ fn shared_facts(
     birth: without(person.birth, giveaways),
     death: person.death.map(death => without(death, giveaways)),
     occupations,
-    notes: person.notes.filter(
-      note => not note.is_private and not mentions_any(note, secret_years)
-    ),
+    notes: person.notes.filter(note => not note.is_private and not mentions_any(note, secret)),
   }
 }
 
-fn mentions_any(note: Note, years: Set<Int>) -> Bool {
-  dates.years_in(note.text).any(year => years.has(year))
+fn mentions_any(note: Note, secret: Set<Clue>) -> Bool {
+  clues.in_text(note.text).any(clue => secret.has(clue))
 }
 
 fn without(event: Event, giveaways: [Date]) -> Event {
@@ -93,14 +87,14 @@ fn without(event: Event, giveaways: [Date]) -> Event {
 }
 
 // The births of everyone who may be living.
-type Secrets { years: Set<Int> = Set(), by_birth_parent: Set<(Id, Date)> = Set() }
+type Secrets { clues: Set<Clue> = Set(), by_birth_parent: Set<(Id, Date)> = Set() }
 
 fn Secrets.of(whole: Family, this_year: Int) -> Secrets {
   var secrets = Secrets {}
   for id, person in whole.people {
     born = person.birth.date else continue
     if not may_be_living(person, this_year) { continue }
-    for year in dates.years_in(born.phrase()) { secrets.years.add(year) }
+    secrets.clues.extend(clues.to_date(born))
     for parent in whole.tree.parents[id] {
       if parent.link is :birth { secrets.by_birth_parent.add((parent.id, born)) }
     }

@@ -60,3 +60,12 @@ test "nor does a note, an occupation or an adoption" {
   expect ann.adoptions[0].event == Event {}
   expect shared.lines_left_out(whole) == [4, 10, 11]
 }
+
+test "nor does a note that has the date in short" {
+  date = each("3/5/90", "3 May", "May '90")
+  people = shared_people([
+    "Gran; died: 2000; note: Held Ann on {date}.; note: Sailed on 4/6/51.",
+    "Ann; born: 3 May 1990",
+  ])
+  expect people[0].notes.map(note => note.text) == ["Sailed on 4/6/51."]
+}
