@@ -36,9 +36,9 @@
   "after" or "between".
 - For anyone who may be living, a sharing edition also withholds the birthplace, the date and place
   of an adoption, and all notes.
-- It leaves out anyone's note or occupation that has the birth year of someone who may be living,
-  in full or as in '90 and 3/5/90, or their birthday without a year, as in "3 May".
-  Each note or occupation that's left out is reported by its line, unless it was marked private.
+- It leaves out the title, or anyone's note or occupation, if it has the birth year of someone who
+  may be living, in full or as in '90 and 3/5/90, or their birthday without a year, as in "3 May".
+  Each one that's left out is reported by its line, unless it was marked private.
 - It withholds a birth or death date that's the same as the birth date of a child, brother or sister
   who may be living, as with a twin or a death in childbirth.
 - No book is written from a file with a mistake. That includes someone who is their own ancestor, a
@@ -47,6 +47,7 @@
   a year after the death of a parent who isn't female. Clashing dates are reported once the other
   mistakes are mended.
 - A year has four digits, and can't be part of a name or a place. 3/4/1921 is refused as ambiguous.
+  A name can't have a short date either, such as 3/5/90.
 - A line under a note that reads like the start of a record, such as `person b`, is a mistake.
 - With no date, a death, divorce or separation that has "unknown" or a word of doubt is a mistake,
   since it may not have happened. The exception is "died: unknown" by itself.

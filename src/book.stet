@@ -48,7 +48,7 @@ pub fn compose(edition: Edition, founder: Id, reader: Id) -> Book {
   composer.add_name_list()
 
   Book {
-    title: family.title else "A Family History",
+    title: family.title?.text else "A Family History",
     subtitles: [
       "The descendants of {family.people[founder].name.full()}",
       "A book for {family.people[reader].name.full()}",

@@ -53,6 +53,12 @@ pub fn in_text(text: Str) -> List<Clue> {
   found
 }
 
+// Whether the text has anything like "3/5/90" or "3 May", whoever's date that is.
+pub fn has_short_date(text: Str) -> Bool {
+  text.bytes.any(byte => byte.is_digit())
+    and in_text(text).any(clue => clue is :short_year(_) | :birthday(_, _))
+}
+
 type Token = number(value: Int, digits: Int) | month(Int) | ordinal(Int) | apostrophe | other
 
 fn Token.as_month(self) -> Int? {

@@ -24,7 +24,13 @@ pub fn for_sharing(whole: Family, this_year: Int) -> Edition {
     shared_facts(person, this_year, secrets.clues, giveaways)
   })
 
-  Edition { family: Family { ..whole, people }, is_for_sharing: true }
+  title = if whole.title is some(note) and mentions_any(note.text, secrets.clues) {
+    none
+  } else {
+    whole.title
+  }
+
+  Edition { family: Family { ..whole, title, people }, is_for_sharing: true }
 }
 
 // Unless someone is known to be dead, nothing is left that would date their birth. Nobody's
@@ -58,7 +64,7 @@ fn shared_facts(person: Person, this_year: Int, secret: Set<Clue>, giveaways: [D
     result.birth == person.birth
   }
 
-  occupations = person.occupations.filter(note => not mentions_any(note, secret))
+  occupations = person.occupations.filter(note => not mentions_any(note.text, secret))
   if may_be_living(person, this_year) {
     // An adoption is often within weeks of the birth.
     adoptions = person.adoptions.map(adoption => Adoption { ..adoption, event: Event {} })
@@ -70,12 +76,12 @@ fn shared_facts(person: Person, this_year: Int, secret: Set<Clue>, giveaways: [D
     birth: without(person.birth, giveaways),
     death: person.death.map(death => without(death, giveaways)),
     occupations,
-    notes: person.notes.filter(note => not note.is_private and not mentions_any(note, secret)),
+    notes: person.notes.filter(note => not note.is_private and not mentions_any(note.text, secret)),
   }
 }
 
-fn mentions_any(note: Note, secret: Set<Clue>) -> Bool {
-  clues.in_text(note.text).any(clue => secret.has(clue))
+fn mentions_any(text: Str, secret: Set<Clue>) -> Bool {
+  clues.in_text(text).any(clue => secret.has(clue))
 }
 
 fn without(event: Event, giveaways: [Date]) -> Event {
@@ -113,9 +119,11 @@ fn Secrets.dates_in_family_of(self, whole: Family, id: Id) -> List<Date> {
     .filter(date => household.any(parent => @by_birth_parent.has((parent, date))))
 }
 
-// The lines of the notes that were left out, other than those that were marked private.
+// The lines of the title and the notes that were left out, other than those that were marked
+// private.
 pub fn Edition.lines_left_out(self, whole: Family) -> List<Int> {
   var lines = List<Int>()
+  if whole.title is some(title) and @family.title is none { lines.push(title.line) }
   for id, person in whole.people {
     shared = @family.people[id]
     kept = Set.of((shared.occupations + shared.notes).map(note => note.line))

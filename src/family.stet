@@ -31,7 +31,7 @@ pub data Person {
   notes: List<Note> = [],
 }
 
-pub data Family { title: Text?, people: List<Person>, tree: Tree }
+pub data Family { title: Note?, people: List<Person>, tree: Tree }
 
 pub fn Family.find(self, key: Str) -> Id? {
   wanted = unicode.name_key(key)

@@ -1,6 +1,7 @@
 // Turns a family file into a Family, or into a list of all the mistakes in it.
 import unicode
 import ./chronology
+import ./clues
 import ./dates
 import ./doubts
 import ./events
@@ -38,7 +39,7 @@ pub fn read(file: [u8], this_year: Int) -> Family {
   refuse_if_any(loader.mistakes)
   for edit person in loader.people { person.partnerships.sort_by(each => each.sort_key()) }
   loaded = Family {
-    title: typed.title,
+    title: typed.title.map(field => Note { line: field.line, text: field.value }),
     tree: build_tree(loader.people, loader.parents),
     people: loader.people,
   }
@@ -112,6 +113,8 @@ fn Loader.name(edit self, record: Record) -> Name? {
   // A name is printed in every edition, so "John Lee (b. 1990)" would give away a birth date.
   if not dates.years_in(field.value).is_empty() {
     @report(field.line, "a name can't have a year in it")
+  } else if clues.has_short_date(field.value) {
+    @report(field.line, "a name can't have a date in it")
   }
 
   name = names.parse(field.value)

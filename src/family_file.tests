@@ -55,6 +55,8 @@ test "each kind of mistake is reported on its own line" {
     ("person ../b\nname: B", "3: a person needs an ID of"),
     ("person b", "3: this person has no name"),
     ("person b\nname: B (b. 1990)", "4: a name can't have a year in it"),
+    ("person b\nname: B (b. 3/5/90)", "4: a name can't have a date in it"),
+    ("person b\nname: B (3 May)", "4: a name can't have a date in it"),
     ("person b\nname: B /C", "4: expected a name such as"),
     ("sex: boy", "3: expected female, male"),
     ("born: 3/4/1990", "3: can't read \"3/4/1990\""),
@@ -80,6 +82,11 @@ test "each kind of mistake is reported on its own line" {
   found = mistakes_in("person a\nname: A\n{lines}")
   expect found.size == 1
   expect found[0].starts_with(expected)
+}
+
+test "a name may have a month or a number in it" {
+  name = each("April May Lee", "John Lee 3rd", "Ann O'Neil", "Baby 2 Lee")
+  expect mistakes_in("person a\nname: {name}").is_empty()
 }
 
 test "a loop is spelled out, and mistakes come in the file's order" {

@@ -105,3 +105,20 @@ test "each kind of failure has its exit code, and writes no book" with scenarios
     expect read_file("book") is none
   })
 }
+
+test "--share leaves out a title that has a living person's birth date" with scenarios {
+  with_tool(() => {
+    format = each("text", "html")
+    ann = "person ann\nname: Ann\nborn: 3 May 1990"
+    write_file("f", "{ann}\ntitle: For Ann, born {each("3 May 1990", "3/5/90")}")
+    shared = run_command("book f --for ann --share --format {format}")
+    expect shared.stdout.lower_ascii().contains("a family history")
+    expect not shared.stdout.lower_ascii().contains("ann, born")
+    expect shared.stderr
+      == "f:4: left out, as it might date the birth of someone who may be living\n"
+    expect prose("book f --for ann --format {format}").lower_ascii().contains("ann, born")
+
+    write_file("f", "{ann}\ntitle: Lees since 1750")
+    expect prose("book f --for ann --share --format {format}").contains(" 1750")
+  })
+}

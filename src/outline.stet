@@ -24,7 +24,7 @@ pub table Label | text: Str      | belongs_in: Kind? | can_repeat: Bool {
 
 pub data Field { line: Int, label: Label, value: Text }
 pub data Record { line: Int, kind: Kind, subject: Text, fields: List<Field> = [] }
-pub data Outline { title: Text? = none, records: List<Record> = [] }
+pub data Outline { title: Field? = none, records: List<Record> = [] }
 
 // A field that was left blank counts as not given.
 pub fn Record.field(self, label: Label) -> read Field? {
@@ -126,7 +126,7 @@ fn Outline.add_field(edit self, take field: Field) {
   label = field.label
   if label is :title {
     if @title is not none { fail Refusal { message: "the title is given twice" } }
-    if not field.value.is_empty() { @title = field.value }
+    if not field.value.is_empty() { @title = field }
     return
   }
 

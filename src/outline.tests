@@ -14,7 +14,7 @@ fn mistakes_in(file: [u8]) -> List<Text> {
 test "a file from Windows, with loose spacing and capitals, is read" {
   expect outline_of("\u{feff}Title: Us\r\n\r\n# A comment\r\nPerson  ann\r\n\tBorn :1900 \r\n")
     == Outline {
-      title: "Us",
+      title: Field { line: 1, label: :title, value: "Us" },
       records: [
         Record {
           line: 4,
