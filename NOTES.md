@@ -35,12 +35,13 @@
 - An age at death is "about" unless both days are known. There's none for a date with "before",
   "after" or "between".
 - For anyone who may be living, a sharing edition also withholds the birthplace, the date and place
-  of an adoption, and all notes.
+  of an adoption, a "died: after", and all notes.
 - It leaves out the title, or anyone's note or occupation, if it has the birth year of someone who
   may be living, in full or as in '90 and 3/5/90, or their birthday without a year, as in "3 May".
-  Each one that's left out is reported by its line, unless it was marked private.
-- It withholds a birth or death date that's the same as the birth date of a child, brother or sister
-  who may be living, as with a twin or a death in childbirth.
+  Each one that's left out is reported by its line, unless it was marked private. A place with such
+  a date in it is left out too, and isn't reported.
+- It withholds a birth or death date that names the birth date of a child, brother or sister who may
+  be living, even with "about" or "after", as with a twin or a death in childbirth.
 - No book is written from a file with a mistake. That includes someone who is their own ancestor, a
   date that names a future year, and an event outside a person's lifetime, which is at most 125
   years. A birth or an adoption has to be in the parent's lifetime too, though a birth may be up to

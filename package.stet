@@ -5,4 +5,4 @@ limits src/main.stet
   may read args
   may edit $--out, $--into
   only src/main may use files
-  only src/clues may use src/dates.Date.periods
+  only src/clues, src/edition may use src/dates.Date.periods

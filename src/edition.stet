@@ -1,8 +1,8 @@
 // Decides what an edition may say. A book is written from an Edition alone, so a fact that's taken
 // out here can't turn up in a sketch, a chart, the name list or an age.
 import ./clues { Clue }
-import ./dates { Date }
-import ./family { Adoption, Event, Family, Note, Person, longest_life_years }
+import ./dates { Date, Period }
+import ./family { Adoption, Event, Family, Partnership, Person, longest_life_years }
 import ./tree { Id }
 
 pub type Edition { pub readonly family: Family, pub readonly is_for_sharing: Bool }
@@ -61,20 +61,40 @@ fn shared_facts(person: Person, this_year: Int, secret: Set<Clue>, giveaways: [D
   claim if is_known_dead(person, this_year)
       and person.birth.date is some(born)
       and not giveaways.has(born) {
-    result.birth == person.birth
+    result.birth.date == born
   }
 
   occupations = person.occupations.filter(note => not mentions_any(note.text, secret))
+  partnerships = person.partnerships.map(partnership => Partnership {
+    ..partnership,
+    start: without(partnership.start, secret, []),
+    end: partnership.end.map(end => without(end, secret, [])),
+  })
+
   if may_be_living(person, this_year) {
-    // An adoption is often within weeks of the birth.
+    // An adoption is often within weeks of the birth. The only death that they can have is "after"
+    // they were last heard of, which may be the day that they, or their child, were born.
     adoptions = person.adoptions.map(adoption => Adoption { ..adoption, event: Event {} })
-    return Person { ..person, birth: Event {}, adoptions, occupations, notes: [] }
+    return Person {
+      ..person,
+      birth: Event {},
+      death: none,
+      adoptions,
+      partnerships,
+      occupations,
+      notes: [],
+    }
   }
 
   Person {
     ..person,
-    birth: without(person.birth, giveaways),
-    death: person.death.map(death => without(death, giveaways)),
+    birth: without(person.birth, secret, giveaways),
+    death: person.death.map(death => without(death, secret, giveaways)),
+    adoptions: person.adoptions.map(adoption => Adoption {
+      ..adoption,
+      event: without(adoption.event, secret, []),
+    }),
+    partnerships,
     occupations,
     notes: person.notes.filter(note => not note.is_private and not mentions_any(note.text, secret)),
   }
@@ -84,16 +104,19 @@ fn mentions_any(text: Str, secret: Set<Clue>) -> Bool {
   clues.in_text(text).any(clue => secret.has(clue))
 }
 
-fn without(event: Event, giveaways: [Date]) -> Event {
-  if event.date is some(date) and giveaways.has(date) {
-    Event { place: event.place }
-  } else {
-    event
+fn without(event: Event, secret: Set<Clue>, giveaways: [Date]) -> Event {
+  Event {
+    date: if event.date is some(date) and giveaways.has(date) { none } else { event.date },
+    place: if event.place is some(place) and mentions_any(place, secret) {
+      none
+    } else {
+      event.place
+    },
   }
 }
 
 // The births of everyone who may be living.
-type Secrets { clues: Set<Clue> = Set(), by_birth_parent: Set<(Id, Date)> = Set() }
+type Secrets { clues: Set<Clue> = Set(), by_birth_parent: Set<(Id, Period)> = Set() }
 
 fn Secrets.of(whole: Family, this_year: Int) -> Secrets {
   var secrets = Secrets {}
@@ -102,21 +125,25 @@ fn Secrets.of(whole: Family, this_year: Int) -> Secrets {
     if not may_be_living(person, this_year) { continue }
     secrets.clues.extend(clues.to_date(born))
     for parent in whole.tree.parents[id] {
-      if parent.link is :birth { secrets.by_birth_parent.add((parent.id, born)) }
+      if parent.link is not :birth { continue }
+      for period in born.periods() { secrets.by_birth_parent.add((parent.id, period)) }
     }
   }
 
   secrets
 }
 
-// Those of a person's own dates that are also the birth date of a child, brother or sister who may
-// be living. They belong to a twin, or to a mother who died in childbirth.
+// Those of a person's own dates that name the birth date of a child, brother or sister who may be
+// living. They belong to a twin, or to a mother who died in childbirth, or "after" it.
 fn Secrets.dates_in_family_of(self, whole: Family, id: Id) -> List<Date> {
   person = whole.people[id]
   household = whole.tree.parents[id].map(parent => parent.id) + [id]
   [person.birth.date, person.death?.date]
     .filter_map(date => date)
-    .filter(date => household.any(parent => @by_birth_parent.has((parent, date))))
+    .filter(
+      date => date.periods()
+        .any(period => household.any(parent => @by_birth_parent.has((parent, period))))
+    )
 }
 
 // The lines of the title and the notes that were left out, other than those that were marked

@@ -69,3 +69,31 @@ test "nor does a note that has the date in short" {
   ])
   expect people[0].notes.map(note => note.text) == ["Sailed on 4/6/51."]
 }
+
+test "nor does the day that someone was last heard of, or a relative's date that adds a doubt" {
+  people = shared_people([
+    "Mum; born: 1960; died: after 3 May 1990",
+    "Dad; born: 1900; died: after 3 May 1990",
+    "Ann; born: 3 May 1990; died: after 3 May 1990; parents: mum dad",
+    "Twin; born: 3 May 1990?; died: between 3 May 1990 and 1991; parents: mum",
+  ])
+
+  // An empty death would be printed as "is no longer living".
+  expect people.map(person => person.death) == [none, Event {}, none, Event {}]
+  expect people[1].birth.date is not none and people[3].birth.date is none
+}
+
+test "nor does a place" {
+  there = "in York, with Ann (b. 3/5/90)"
+  [gran, ann, ..] = shared_people([
+    "Gran; born: 1930 in Hull; died: 2000 {there}",
+    "Ann; born: 3 May 1990",
+    "Al",
+    "marriage ann al; married: 2015 {there}; divorced: {there}",
+    "adoption gran by al; adopted: {there}",
+  ]) else panic("there are three")
+  expect gran.birth.place == "in Hull" and gran.death == Event { date: dates.parse("2000") }
+  expect gran.adoptions[0].event == Event {}
+  expect ann.partnerships[0].start == Event { date: dates.parse("2015") }
+  expect ann.partnerships[0].end == Event {}
+}
