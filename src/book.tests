@@ -1,6 +1,8 @@
+import time
 import ./plain_text
 import ./sample_families { family_of, id_of, this_year }
 import ./sample_trees { Member, Tangle }
+import ./web_page
 
 const cousins_marry: List<Text> = [
   "Top m; born: about 1800; died: 1870",
@@ -145,6 +147,88 @@ test "a sharing edition reads the same whenever and wherever the living were bor
     == shared_text(tangled_family(tangle, first_living, 2001), reader)
 }
 
+type Style = in_full | iso | day_first | month_first | birthday | short_year
+data Birth { day: Int, month: Int, year: Int }
+
+fn Birth.written(self, style: Style) -> Text {
+  name = time.month_names[@month - 1]
+  short = (@year % 100).zero_pad(2)
+  match style {
+    :in_full => "{@day} {name} {@year}"
+    :iso => "{@year}-{@month}-{@day}"
+    :day_first => "{@day}/{@month}/{short}"
+    :month_first => "{@month}.{@day}.{short}"
+    :birthday => "{name} {@day}"
+    :short_year => "'{short}"
+  }
+}
+
+// Every kind of fact is filled in, and the last person's birth is typed wherever free text can go.
+// The living were born on successive days from `first`, so they're in the same order whatever it
+// is.
+data Gossip { tangle: Tangle, couples: [(Member, Member); 3], first_living: Member, style: Style }
+
+fn Gossip.family(self, first: Birth) -> Family {
+  secret = Birth { ..first, day: first.day + 8 }.written(@style)
+  place = if @style is :in_full | :iso { "in York" } else { "in York ({secret})" }
+  var rows: List<Text> = ["title: For P8, born {secret}"]
+  for id, parents in @tangle.tree().parents {
+    born = Birth { ..first, day: first.day + id }.written(:in_full)
+    (life, adopted) = if id < @first_living {
+      ("born: {1900 + id} in Hull; died: 2020 {place}; note: Kept bees.", "1940 {place}")
+    } else {
+      last_heard = if id == 8 { "after {born}" } else { "" }
+      (
+        "born: {born} in Ur{first.month}; died: {last_heard}; note: Aged {this_year - first.year}.",
+        born,
+      )
+    }
+
+    by_birth = parents.filter(parent => parent.link is :birth).map(parent => "p{parent.id}")
+    jobs = "occupation: cook; occupation: nurse from {secret}"
+    notes = "note: Met P8 on {secret}.; private note: P8 is {this_year - first.year}."
+    rows.push("P{id}; {life}; parents: {by_birth.join(" ")}; {jobs}; {notes}")
+    for parent in parents.filter(parent => parent.link is :adoption) {
+      rows.push("adoption p{id} by p{parent.id}; adopted: {adopted}")
+    }
+  }
+
+  for at, (a, b) in @couples {
+    if a == b { continue }
+    rows.push(
+      if at == 0 {
+        "partnership p{a} p{b}; began: 2018 {place}; separated: 2019 {place}"
+      } else {
+        "marriage p{a} p{b}; married: 2018 {place}; divorced: 2019 {place}"
+      }
+    )
+  }
+
+  family_of(rows.map(row => row[..]))
+}
+
+test "nor do the births of the living show through any other fact, as text or as HTML" (
+  gossip: Gossip,
+  founder: Member,
+  reader: Member,
+) {
+  [one, other] = [
+    Birth { day: 1, month: 5, year: 1950 },
+    Birth { day: 14, month: 11, year: 1993 },
+  ].map(first => compose(edition.for_sharing(gossip.family(first), this_year), founder, reader))
+    else panic("there are two")
+  expect plain_text.render(one) == plain_text.render(other)
+
+  html = web_page.render(one)
+  expect html == web_page.render(other)
+
+  // What's harmless is still there.
+  expect html.contains("worked as a cook.")
+  if founder < gossip.first_living {
+    expect html.contains("born in {1900 + founder} in Hull") and html.contains("Kept bees.")
+  }
+}
+
 test "an approximate year is never printed without its doubt" {
   doubt = each("about", "before", "after", "between 1700 and")
   family = family_of([
@@ -157,7 +241,8 @@ test "an approximate year is never printed without its doubt" {
   ])
 
   // A date may be wrapped, and in a chart the next row begins with the tree's stems.
-  page = plain_text.render(compose(edition.for_family(family), 0, 3))
+  composed = compose(edition.for_family(family), 0, 3)
+  page = if each(false, true) { web_page.render(composed) } else { plain_text.render(composed) }
   text = page.replace("│", " ").words().list().join(" ")
   expect text.count("{doubt} 18") >= 9
   expect text.count(" 18") == text.count("{doubt} 18")
