@@ -54,4 +54,4 @@
   since it may not have happened. The exception is "died: unknown" by itself.
 - A field that's left blank counts as not given. IDs ignore case.
 - `books` names each file after the grandchild's ID, as lucy.txt or lucy.shared.txt. Both commands
-  replace a book that's already there.
+  replace a book that's already there. With --share, it warns of an ID with a date in it.

@@ -3,6 +3,7 @@ import cli
 import io
 import time
 import ./book { Book }
+import ./clues
 import ./edition { Edition }
 import ./family { Family }
 import ./family_file
@@ -142,10 +143,14 @@ fn write_many(file: cli.File, options: Options, request: ManyBooks) {
   for reader in readers {
     // An ID has no dot, so a family edition can never take the name of one for sharing.
     mark = if chosen.is_for_sharing { ".shared" } else { "" }
-    name = "{chosen.family.people[reader].key}{mark}.{options.format.extension}"
+    key = chosen.family.people[reader].key
+    name = "{key}{mark}.{options.format.extension}"
     text = render(book.compose(chosen, founder, reader), options.format)
     deliver(text, "{folder}/{name}", file.path())
     Console.print(name)
+    if chosen.is_for_sharing and not clues.in_text(key).is_empty() {
+      io.print_error("familybook: rename {name} before you share it, if that's a date of birth")
+    }
   }
 }
 

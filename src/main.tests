@@ -122,3 +122,16 @@ test "--share leaves out a title that has a living person's birth date" with sce
     expect prose("book f --for ann --share --format {format}").contains(" 1750")
   })
 }
+
+test "a sharing edition whose file is named after an ID with a date comes with a warning"
+    with scenarios {
+  with_tool(() => {
+    write_file(
+      "f",
+      (hartley.utf8() else panic("it's text")).replace("person lucy", "person lucy2014"),
+    )
+    expect run_command("books f --grandchildren-of nora --into out").stderr == ""
+    expect run_command("books f --grandchildren-of nora --into out --share").stderr.lines()[1..]
+      == ["familybook: rename lucy2014.shared.txt before you share it, if that's a date of birth"]
+  })
+}
