@@ -55,6 +55,12 @@ fn refuse_if_any(mistakes: [Mistake]) {
 }
 
 fn build_tree(people: [Person], parents: [List<Parent>]) -> Tree {
+  claim if succeeds {
+    result.parents.size == parents.size and every id in 0..people.size {
+      id < parents.size and tree.are_as_given(result.parents[id], parents[id])
+    }
+  }
+
   everyone = List.filled_by(people.size, id => Id(id))
   Tree.new(parents, everyone.sorted_by(id => people[id].birth.sort_key())) catch cycle {
     first = people[cycle.people[0]]

@@ -21,6 +21,13 @@ pub fn Register.new(tree: Tree, founder: Id) -> Register {
   // No descendant is left out, since every child of someone who has an entry has one too.
   claim result.has_children_of_first(tree, result.entries.size)
 
+  // The same, from the side of the child, who is the one that the file names the parents of.
+  claim every child in 0..tree.parents.size {
+    every parent in tree.parents[child] {
+      if result.number(parent.id) is not none { result.number(child) is not none }
+    }
+  }
+
   // Nobody else gets in, and the generations are in order.
   claim result.is_in_line(tree)
 

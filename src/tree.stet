@@ -12,20 +12,56 @@ pub type Tree {
   pub readonly children: List<List<Id>>,     // By birth or adoption, eldest first.
   pub readonly parents_first: List<Id>,      // Everyone, each after all of their parents.
 }
+  claim agree(@parents, @children)
+
+// Each person's children are just those who have them as a parent, and each is listed once.
+spec fn agree(parents: [List<Parent>], children: [List<Id>]) -> Bool {
+  parents.size == children.size
+    and (every child in 0..parents.size {
+      every parent in parents[child] {
+        parent.id < children.size and children[parent.id].has(child)
+      }
+    })
+    and every parent in 0..children.size {
+      children[parent].all_distinct(child => child) and every child in children[parent] {
+        child < parents.size and names(parents[child], parent)
+      }
+    }
+}
+
+pub spec fn names(parents: [Parent], id: Int) -> Bool {
+  any parent in parents { parent.id == id }
+}
+
+// No parent that was given is lost, and none is made up.
+pub spec fn are_as_given(kept: [Parent], given: [Parent]) -> Bool {
+  (every parent in given { names(kept, parent.id) }) and every parent in kept { given.has(parent) }
+}
 
 // Each of these people is a child of the next, and the last is a child of the first.
 pub data OwnAncestor { people: List<Id> }
 
 // `eldest_first` lists everyone once. A parent who is given twice keeps the first link.
 pub fn Tree.new(given_parents: [List<Parent>], eldest_first: [Id]) -> Tree {
+  claim if succeeds {
+    result.parents.size == given_parents.size and every child in eldest_first {
+      child < given_parents.size and are_as_given(result.parents[child], given_parents[child])
+    }
+  }
+
   var parents = List.filled(given_parents.size, List<Parent>())
   var children = List.filled(given_parents.size, List<Id>())
-  for child in eldest_first {
-    for parent in given_parents[child] {
-      if parents[child].any(known => known.id == parent.id) { continue }
-      parents[child].push(parent)
-      children[parent.id].push(child)
+  for at, child in eldest_first {
+    invariant parents.size == given_parents.size and agree(parents, children)
+    invariant every id in 0..parents.size {
+      every parent in parents[id] { given_parents[id].has(parent) }
     }
+
+    invariant every done in eldest_first[..at] {
+      done < parents.size and are_as_given(parents[done], given_parents[done])
+    }
+
+    link(edit parents, edit children, child, given_parents[child])
   }
 
   upward = graph.Graph.of(parents, (edges, own) => {
@@ -37,6 +73,33 @@ pub fn Tree.new(given_parents: [List<Parent>], eldest_first: [Id]) -> Tree {
   }
 
   Tree { parents, children, parents_first: order.map(node => Id(node)) }
+}
+
+fn link(
+  edit parents: List<List<Parent>>,
+  edit children: List<List<Id>>,
+  child: Id,
+  given: [Parent],
+) {
+  proved require agree(parents, children) and child < parents.size
+  proved require every parent in parents[child] { given.has(parent) }
+  claim agree(parents, children) and parents.size == (old parents).size
+  claim are_as_given(parents[child], given)
+  claim every other in 0..parents.size { other == child or parents[other] == (old parents)[other] }
+
+  for at, parent in given {
+    invariant agree(parents, children) and parents.size == (old parents).size
+    invariant every other in 0..parents.size {
+      other == child or parents[other] == (old parents)[other]
+    }
+
+    invariant every known in parents[child] { given.has(known) }
+    invariant every done in given[..at] { names(parents[child], done.id) }
+
+    if parents[child].any(known => known.id == parent.id) { continue }
+    parents[child].push(parent)
+    children[parent.id].push(child)
+  }
 }
 
 pub fn Tree.is_adopted_by(self, child: Id, parent: Id) -> Bool {
