@@ -1,5 +1,5 @@
 // Numbers the founder's descendants, a generation at a time.
-import ./tree { Id, Tree }
+import ./tree { Id, Tree, has_parent }
 
 pub data Entry {
   person: Id,
@@ -30,6 +30,15 @@ pub fn Register.new(tree: Tree, founder: Id) -> Register {
 
   // Nobody else gets in, and the generations are in order.
   claim result.is_in_line(tree)
+
+  // Nobody is only cross-referenced. One of their own parents has an entry, and gave them their
+  // number.
+  claim every entry in result.entries[1..] {
+    entry.under is some(parent)
+      and result.number(parent) is not none
+      and entry.person < tree.parents.size
+      and has_parent(tree.parents[entry.person], parent)
+  }
 
   var register = Register { entries: [], positions: Map() }, next = 0
   register.add(Entry { person: founder, generation: 1, under: none })

@@ -24,18 +24,19 @@ spec fn agree(parents: [List<Parent>], children: [List<Id>]) -> Bool {
     })
     and every parent in 0..children.size {
       children[parent].all_distinct(child => child) and every child in children[parent] {
-        child < parents.size and names(parents[child], parent)
+        child < parents.size and has_parent(parents[child], parent)
       }
     }
 }
 
-pub spec fn names(parents: [Parent], id: Int) -> Bool {
+pub spec fn has_parent(parents: [Parent], id: Int) -> Bool {
   any parent in parents { parent.id == id }
 }
 
 // No parent that was given is lost, and none is made up.
 pub spec fn are_as_given(kept: [Parent], given: [Parent]) -> Bool {
-  (every parent in given { names(kept, parent.id) }) and every parent in kept { given.has(parent) }
+  (every parent in given { has_parent(kept, parent.id) })
+    and every parent in kept { given.has(parent) }
 }
 
 // Each of these people is a child of the next, and the last is a child of the first.
@@ -94,7 +95,7 @@ fn link(
     }
 
     invariant every known in parents[child] { given.has(known) }
-    invariant every done in given[..at] { names(parents[child], done.id) }
+    invariant every done in given[..at] { has_parent(parents[child], done.id) }
 
     if parents[child].any(known => known.id == parent.id) { continue }
     parents[child].push(parent)
