@@ -1,5 +1,7 @@
 // Dates as a family historian knows them. A Date's form is private, so this module alone turns one
 // into words, and it always prints the doubt along with the date.
+part proofs/dates
+
 import time
 import unicode
 
@@ -104,9 +106,52 @@ pub fn Date.sort_key(self) -> Stamp {
 // Reads "3 March 1921", "March 3, 1921", "1921-03-03", "March 1921" or "1921", by itself or as in
 // "about 1921", "1921?", "before 1921", "after 1921" and "between 1919 and 1921".
 pub fn parse(text: Str) -> Date? {
-  plain = text.lower_ascii().replace(",", " ").replace(".", " ").replace("?", " ? ")
-  words = plain.words().list()
-  form: Form = match words {
+  claim if result is some(date) { keeps_doubt(date.form, spaced(text).word_list()) }
+  claim if result is some(date) and text.bytes.has('?') { date.form is not :exact(_) } by {
+    has_questioned_word(text)
+    prove every word in spaced(text).word_list() {
+      if is_number_or_month(word) { not word.has('?') }
+    } by {
+      has_no_question(word)
+    }
+  }
+
+  plain = spaced(text)
+  Date { form: try parse_form(plain.words().list()) }
+}
+
+fn spaced(text: Str) -> Text {
+  text.lower_ascii().replace(",", " ").replace(".", " ").replace("?", " ? ")
+}
+
+// A date is only exact if it has nothing but numbers and a month, so no word of doubt can have been
+// passed over, even one that this module doesn't know. Those that it knows keep their meaning.
+spec fn keeps_doubt(form: Form, words: [[u8]]) -> Bool {
+  words.size > 0
+    and (if form is :exact(_) {
+      every word in words { is_number_or_month(word) }
+    })
+    and (if words[0] is "about" | "abt" | "around" | "circa" | "ca" | "c" { form is :about(_) })
+    and (if words[0] is "before" | "bef" { form is :before(_) })
+    and (if words[0] is "after" | "aft" { form is :after(_) })
+    and (if words[0] is "between" | "bet" { form is :between(_, _) })
+    and (if words.has("?") { form is :about(_) })
+}
+
+spec fn is_number_or_month(word: [u8]) -> Bool {
+  is_number(word) or is_month(word) or every part in word.parts('-') { is_number(part) }
+}
+
+spec fn is_number(word: [u8]) -> Bool {
+  word.size > 0 and every byte in word { '0' <= byte <= '9' }
+}
+
+spec fn is_month(word: [u8]) -> Bool {
+  word.size >= 3 and any name in time.month_names { name.lower_ascii().starts_with(word) }
+}
+
+fn parse_form(words: [Str]) -> Form? {
+  match words {
     ["about" | "abt" | "around" | "circa" | "ca" | "c", ..] => :about(try parse_period(words[1..]))
     ["before" | "bef", ..] => :before(try parse_period(words[1..]))
     ["after" | "aft", ..] => :after(try parse_period(words[1..]))
@@ -114,11 +159,13 @@ pub fn parse(text: Str) -> Date? {
     [.., "?"] => :about(try parse_period(words[..words.size - 1]))
     else => :exact(try parse_period(words))
   }
-
-  Date { form }
 }
 
 fn parse_range(words: [Str]) -> Form? {
+  claim if result is some(form) {
+    form is :between(_, _) and every word in words { word != "?" }
+  }
+
   middle = try words.find("and")
   from = try parse_period(words[..middle])
   to = try parse_period(words[middle + 1..])
@@ -127,6 +174,16 @@ fn parse_range(words: [Str]) -> Form? {
 }
 
 fn parse_period(words: [Str]) -> Period? {
+  claim if result is not none {
+    every word in words { word != "?" }
+  } by {
+    prove not is_number_or_month("?")
+  }
+
+  claim if result is not none {
+    every word in words { is_number_or_month(word) }
+  }
+
   match words {
     [word] => match word.split('-').list() {
       [year] => Period { year: try parse_year(year) }
@@ -155,6 +212,8 @@ pub fn years_in(text: Str) -> List<time.Year> {
 }
 
 pub fn parse_month(word: Str) -> time.Month? {
+  claim if result is not none { is_month(word) }
+
   if word.size < 3 { return none }
   time.Month.of(1 + try time.month_names.find_where(name => name.lower_ascii().starts_with(word)))
 }

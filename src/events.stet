@@ -5,6 +5,8 @@ import ./family { Event }
 
 // Reads a date, a place or both, as in "about 1850 in Leeds". "yes" and "unknown" give neither.
 pub fn parse(text: Str) -> Event? {
+  claim if result is some(Event { date: some(_), place: some(place) }) { not doubts.is_in(place) }
+
   event = try split(text)
 
   // A date that was mistyped, or typed after the place, mustn't pass as the name of a place. It
@@ -71,6 +73,28 @@ test "doubt about a date isn't taken for its place" {
     "in Leeds?",
   )
   expect parse("{date} {doubt}") is none
+}
+
+test "an approximate date is read with its doubt, however it's spelled and whatever is around it" {
+  day = each("3 May 1850", "May 3, 1850", "1850-05-03")
+  (typed, doubt) = each(
+    ("About {day}", "about"),
+    ("abt. {day}", "about"),
+    ("around {day}", "about"),
+    ("circa {day}", "about"),
+    ("ca {day}", "about"),
+    ("c.{day}", "about"),
+    ("{day}?", "about"),
+    ("{day} ?", "about"),
+    ("BEFORE {day}", "before"),
+    ("bef. {day}", "before"),
+    ("after {day}", "after"),
+    ("aft {day}", "after"),
+    ("between 1849 and {day}", "between 1849 and"),
+    ("bet. 1849 and {day}", "between 1849 and"),
+  )
+  text = "{each("", "on ", "in ")}{typed}{each("", " in Leeds", ", at sea")}"
+  expect parse(text)?.date?.phrase() == "{doubt} 3 May 1850"
 }
 
 test "any text is read or refused" (text: Text) { _ = parse(text) }

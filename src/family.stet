@@ -49,6 +49,9 @@ pub fn Partnership.sort_key(self) -> Int {
 
 // As in " (b. about 1850, d. 1921)", to follow a name. It's empty if neither date is given.
 pub fn Person.lifespan(self) -> Text {
+  claim if @birth.date is some(born) { result.starts_with(" (b. {born.brief()}") }
+  claim if @death?.date is some(died) { result.ends_with("d. {died.brief()})") }
+
   var parts = List<Text>()
   if @birth.date is some(born) { parts.push("b. {born.brief()}") }
   if @death?.date is some(died) { parts.push("d. {died.brief()}") }

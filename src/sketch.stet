@@ -115,6 +115,14 @@ fn Writer.tell_death(edit self, death: Event) {
 }
 
 fn age_at(birth: Event, death: Event) -> Text? {
+  // An age has its "about" unless `dates.age` is sure of it.
+  claim if result is some(text) {
+    text.starts_with(", aged about ")
+      or (birth.date is some(born)
+        and death.date is some(died)
+        and dates.age(born, died) is some(:exactly(_)))
+  }
+
   match try dates.age(try birth.date, try death.date) {
     :exactly(0) => ", in infancy"
     :exactly(years) => ", aged {years}"
@@ -125,6 +133,8 @@ fn age_at(birth: Event, death: Event) -> Text? {
 
 // Empty, or else begins with a space.
 fn when_and_where(event: Event) -> Text {
+  claim if event.date is some(date) { result.starts_with(" {date.phrase()}") }
+
   [event.date?.phrase(), event.place].filter_map(part => part.map(words => " {words}")).join("")
 }
 
