@@ -2,13 +2,27 @@
 import ./dates { Years }
 import ./family { Event, Family, Person, longest_life_years }
 import ./outline { Mistake }
+import ./tree { Parent }
 
 pub fn mistakes(family: Family, this_year: Int) -> List<Mistake> {
+  claim if result.is_empty() { is_possible(family) }
+
   var found = List<Mistake>()
   for id, person in family.people {
+    invariant if found.is_empty() {
+      every done in 0..id { is_possible_life(family, done) }
+    }
+
     var report = Report { person, this_year }
     report.check_life()
-    for parent in family.tree.parents[id] {
+    for at, parent in family.tree.parents[id] {
+      invariant report.person == person
+      invariant if report.found.is_empty() {
+        dies_in_order(person) and every done in family.tree.parents[id][..at] {
+          is_possible_birth(family, person, done)
+        }
+      }
+
       if parent.link is :birth { report.check_birth_parent(family.people[parent.id]) }
     }
 
@@ -22,6 +36,37 @@ pub fn mistakes(family: Family, this_year: Int) -> List<Mistake> {
   }
 
   found
+}
+
+// Nobody dies before they're born, or is born before a birth parent, after their mother's death or
+// over a year after their father's.
+pub spec fn is_possible(family: Family) -> Bool {
+  every id in 0..family.people.size { is_possible_life(family, id) }
+}
+
+spec fn is_possible_life(family: Family, id: Int) -> Bool {
+  0 <= id < family.people.size
+    and id < family.tree.parents.size
+    and dies_in_order(family.people[id])
+    and every parent in family.tree.parents[id] {
+      is_possible_birth(family, family.people[id], parent)
+    }
+}
+
+spec fn dies_in_order(person: Person) -> Bool {
+  not (person.birth.date is some(born)
+    and person.death?.date is some(died)
+    and died.is_certainly_before(born))
+}
+
+spec fn is_possible_birth(family: Family, child: Person, link: Parent) -> Bool {
+  if link.link is :adoption { return true }
+  born = child.birth.date else return true
+  parent = family.people.get(link.id) else return false
+  if parent.birth.date is some(own) and born.is_certainly_before(own) { return false }
+  died = parent.death?.date else return true
+  not died.is_certainly_before(born, 1)
+    and not (parent.sex is :female and died.is_certainly_before(born))
 }
 
 type Report { person: read Person, this_year: Int, found: List<Mistake> = [] }

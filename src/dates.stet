@@ -55,6 +55,20 @@ fn Date.latest(self) -> Stamp? {
 
 // Whether this is more than `by_years` before `other`, whichever days the two really are.
 pub fn Date.is_certainly_before(self, other: Date, by_years: Years = 0) -> Bool {
+  // For exact dates it goes by the calendar, and "about" is ten years either way.
+  claim if @form is :exact(a) and other.form is :exact(b) {
+    result
+      == (a.year + by_years < b.year
+        or (a.year + by_years == b.year
+          and a.month != 0
+          and b.month != 0
+          and (a.month < b.month or (a.month == b.month and 0 < a.day < b.day))))
+  }
+
+  claim if @form is :exact(a) | :about(a) and other.form is :exact(b) | :about(b) {
+    if a.year + by_years + 20 < b.year { result }
+  }
+
   @latest() is some(end) and other.earliest() is some(start) and end + by_years * 10_000 < start
 }
 

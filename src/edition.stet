@@ -17,12 +17,24 @@ pub fn for_sharing(whole: Family, this_year: Int) -> Edition {
     is_safe_to_share(result.family.people[id], whole.people[id], this_year)
   }
 
+  // No free text has a clue to the birth of anyone who may be living, whoever the text is about.
+  claim every person in whole.people {
+    if secret_birth(person, this_year) is some(born) and clues.to_date(born) returns secret {
+      every clue in secret { lacks_everywhere(result.family, clue) }
+    }
+  }
+
   secrets = Secrets.of(whole, this_year)
   people = List.filled_by(whole.people.size, id => {
     person = whole.people[id]
     giveaways = secrets.dates_in_family_of(whole, id)
     shared_facts(person, this_year, secrets.clues, giveaways)
   })
+
+  // This step shortens the search for the proof.
+  prove every shared in people {
+    every clue in secrets.clues { life_lacks(shared, clue) }
+  }
 
   title = if whole.title is some(note) and mentions_any(note.text, secrets.clues) {
     none
@@ -40,9 +52,38 @@ spec fn is_safe_to_share(shared: Person, known: Person, this_year: Int) -> Bool 
     and (is_known_dead(known, this_year)
       or (shared.birth.date is none
         and shared.birth.place is none
+        and shared.death is none
         and shared.notes.size == 0
-        and every adoption in shared.adoptions { adoption.event.date is none }))
+        and every adoption in shared.adoptions { adoption.event == Event {} }))
 }
+
+spec fn secret_birth(person: Person, this_year: Int) -> Date? {
+  if is_known_dead(person, this_year) { none } else { person.birth.date }
+}
+
+spec fn lacks_everywhere(shared: Family, clue: Clue) -> Bool {
+  (if shared.title is some(title) { lacks(title.text, clue) })
+    and every person in shared.people { life_lacks(person, clue) }
+}
+
+spec fn life_lacks(person: Person, clue: Clue) -> Bool {
+  opaque
+  (every note in person.notes { lacks(note.text, clue) })
+    and (every job in person.occupations { lacks(job.text, clue) })
+    and place_lacks(person.birth, clue)
+    and (if person.death is some(death) { place_lacks(death, clue) })
+    and (every adoption in person.adoptions { place_lacks(adoption.event, clue) })
+    and every partnership in person.partnerships {
+      place_lacks(partnership.start, clue)
+        and (if partnership.end is some(end) { place_lacks(end, clue) })
+    }
+}
+
+spec fn place_lacks(event: Event, clue: Clue) -> Bool {
+  if event.place is some(place) { lacks(place, clue) } else { true }
+}
+
+spec fn lacks(text: Str, clue: Clue) -> Bool { not clues.in_text(text).has(clue) }
 
 spec fn is_known_dead(person: Person, this_year: Int) -> Bool {
   (person.death is some(death) and not (death.date is some(died) and died.is_open_ended()))
@@ -56,6 +97,8 @@ fn may_be_living(person: Person, this_year: Int) -> Bool {
 
 fn shared_facts(person: Person, this_year: Int, secret: Set<Clue>, giveaways: [Date]) -> Person {
   claim is_safe_to_share(result, person, this_year)
+  claim every clue in secret { life_lacks(result, clue) }
+  claim every date in giveaways { result.birth.date != date and result.death?.date != date }
 
   // The dead keep their birth date, unless it's a living relative's too.
   claim if is_known_dead(person, this_year)
@@ -101,6 +144,8 @@ fn shared_facts(person: Person, this_year: Int, secret: Set<Clue>, giveaways: [D
 }
 
 fn mentions_any(text: Str, secret: Set<Clue>) -> Bool {
+  claim result == any clue in secret { not lacks(text, clue) }
+
   clues.in_text(text).any(clue => secret.has(clue))
 }
 
@@ -119,8 +164,20 @@ fn without(event: Event, secret: Set<Clue>, giveaways: [Date]) -> Event {
 type Secrets { clues: Set<Clue> = Set(), by_birth_parent: Set<(Id, Period)> = Set() }
 
 fn Secrets.of(whole: Family, this_year: Int) -> Secrets {
+  claim every person in whole.people {
+    if secret_birth(person, this_year) is some(born) and clues.to_date(born) returns secret {
+      every clue in secret { result.clues.has(clue) }
+    }
+  }
+
   var secrets = Secrets {}
   for id, person in whole.people {
+    invariant every done in whole.people[..id] {
+      if secret_birth(done, this_year) is some(date) and clues.to_date(date) returns secret {
+        every clue in secret { secrets.clues.has(clue) }
+      }
+    }
+
     born = person.birth.date else continue
     if not may_be_living(person, this_year) { continue }
     secrets.clues.extend(clues.to_date(born))

@@ -20,14 +20,39 @@ type Loader {
 }
 
 pub fn read(file: [u8], this_year: Int) -> Family {
+  // A mistake that was noticed always stops the book.
+  claim if succeeds {
+    Loader.report never called and outline.Outline.add_line never failed
+  }
+
+  claim if succeeds { chronology.is_possible(result) }
+
   var loader = Loader {}
   typed = outline.read(file, edit loader.mistakes)
 
   // A record may name people who come later in the file, so everyone is added before any link.
   person_records = typed.records.filter(record => record.kind is :person)
-  for record in person_records { loader.add_person(record) }
-  for id, record in person_records { loader.add_birth_parents(id, record) }
+  for record in person_records {
+    invariant if Loader.report called or not (outline.Outline.add_line never failed) {
+      loader.mistakes.size > 0
+    }
+
+    loader.add_person(record)
+  }
+
+  for id, record in person_records {
+    invariant if Loader.report called or not (outline.Outline.add_line never failed) {
+      loader.mistakes.size > 0
+    }
+
+    loader.add_birth_parents(id, record)
+  }
+
   for record in typed.records {
+    invariant if Loader.report called or not (outline.Outline.add_line never failed) {
+      loader.mistakes.size > 0
+    }
+
     match record.kind {
       :person => {}
       :marriage => loader.add_partnership(record, :married, :divorced)
@@ -182,9 +207,15 @@ fn Loader.ending(edit self, record: Record, label: Label) -> Event? {
 
 // Reads "ann", "ann and tom" or "ann, tom".
 fn Loader.people_named(edit self, line: Int, text: Str) -> List<Id>? {
+  claim @mistakes.size >= (old @mistakes).size
+  claim if result is none or Loader.report called { @mistakes.size > 0 }
+
   keys = unicode.name_key(text).replace(",", " ")
   var found = List<Id>(), are_all_good = true
   for key in keys.words().filter(word => word != "and") {
+    invariant @mistakes.size >= (old @mistakes).size
+    invariant if not are_all_good or Loader.report called { @mistakes.size > 0 }
+
     if @ids.get(key) is some(id) and not found.has(id) {
       found.push(id)
     } else {

@@ -107,6 +107,8 @@ fn deliver(text: Str, out: Path?, source: Path) {
     target is none or (target is some(path) and io.is_same_file(path, source) returned false)
   }
 
+  claim never uses files except [io.is_same_file, io.save_or_print]
+
   if out is some(path) {
     is_source = io.is_same_file(path, source) catch e { fail stop(:write_failed, "{e}") }
     if is_source {
@@ -118,6 +120,9 @@ fn deliver(text: Str, out: Path?, source: Path) {
 }
 
 fn write_one(file: cli.File, options: Options, request: OneBook) {
+  claim before book.compose(facts, _, _) { facts.is_for_sharing == options.share }
+  claim before deliver(_, _, source) { identical(source, file.path()) }
+
   chosen = load_edition(file, options)
   reader = find_person(chosen.family, request.reader)
   founder = choose_founder(chosen.family, options, reader)
@@ -129,6 +134,9 @@ fn write_one(file: cli.File, options: Options, request: OneBook) {
 }
 
 fn write_many(file: cli.File, options: Options, request: ManyBooks) {
+  claim before book.compose(facts, _, _) { facts.is_for_sharing == options.share }
+  claim before deliver(_, _, source) { identical(source, file.path()) }
+
   chosen = load_edition(file, options)
   grandparent = find_person(chosen.family, request.grandparent)
   readers = chosen.family.tree.grandchildren(grandparent)

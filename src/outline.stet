@@ -32,6 +32,8 @@ pub fn Record.field(self, label: Label) -> read Field? {
 }
 
 pub fn read(file: [u8], edit mistakes: List<Mistake>) -> Outline {
+  claim if mistakes.is_empty() { Outline.add_line never failed }
+
   var outline = Outline {}
 
   // While a note is open, lines indented deeper than this go on with it.
