@@ -1,4 +1,5 @@
 import ./sample_families { family_of, id_of }
+import ./sample_trees { Member, Tangle }
 
 fn relation(rows: [Str], reader: Str, person: Str) -> Text? {
   family = family_of(rows)
@@ -66,4 +67,102 @@ test "a couple who married again aren't former" {
     each("marriage me al; married: 1970; divorced: 1980", "marriage me al; divorced: 1980"),
   ]
   expect relation(rows, "me", "al") == "your husband"
+}
+
+data Couple { first: Member, second: Member, is_married: Bool, has_parted: Bool }
+
+// Everyone with an even number is a woman. A couple who are drawn twice keep their first record.
+fn family_with(tangle: Tangle, couples: [Couple]) -> Family {
+  var rows = List<Text>(), paired = Set<(Int, Int)>()
+  for id, parents in tangle.tree().parents {
+    by_birth = parents.filter(parent => parent.link is :birth).map(parent => "p{parent.id}")
+    rows.push("P{id} {if id % 2 == 0 { "f" } else { "m" }}; parents: {by_birth.join(" ")}")
+    for parent in parents.filter(parent => parent.link is :adoption) {
+      rows.push("adoption p{id} by p{parent.id}")
+    }
+  }
+
+  for couple in couples {
+    pair = (min(couple.first, couple.second), max(couple.first, couple.second))
+    if pair.0 == pair.1 or paired.has(pair) { continue }
+    paired.add(pair)
+    (kind, end) = if couple.is_married {
+      ("marriage", "divorced")
+    } else {
+      ("partnership", "separated")
+    }
+
+    rows.push("{kind} p{pair.0} p{pair.1}; {end}: {if couple.has_parted { "yes" } else { "" }}")
+  }
+
+  family_of(rows.map(row => row[..]))
+}
+
+// What `id` is to `other`, as a partner or as a parent.
+fn roles(family: Family, id: Id, other: Id) -> List<Text> {
+  (spouse, parent) = if id % 2 == 0 { ("wife", "mother") } else { ("husband", "father") }
+  var found = List<Text>()
+  for link in family.people[other].partnerships.filter(link => link.partner == id) {
+    former = if link.end is none { "" } else { "former " }
+    found.push("{former}{if link.is_marriage { spouse } else { "partner" }}")
+  }
+
+  for link in family.tree.parents[other].filter(link => link.id == id) {
+    found.extend(
+      if link.link is :birth { [parent, "birth {parent}"] } else { ["adoptive {parent}"] }
+    )
+  }
+
+  found
+}
+
+// Follows a phrase from its far end, as a reader would. Kinship has a model of its own.
+fn is_true(phrase: Str, family: Family, reader: Id, id: Id) -> Bool {
+  everyone = List.filled_by(family.people.size, other => Id(other))
+  if phrase == "you" { return id == reader }
+  if phrase.strip_prefix("the ") is some(rest) and rest.cut_text(" of ") is (role, some(whom)) {
+    return everyone.any(
+      other => roles(family, id, other).has(role) and is_true(whom, family, reader, other)
+    )
+  }
+
+  word = phrase.strip_prefix("your ") else return false
+  if word.cut_text("'s ") is (role, some(term)) {
+    return everyone.any(
+      other => roles(family, other, reader).has(role) and is_kin(term, family, other, id)
+    )
+  }
+
+  roles(family, id, reader).has(word) or is_kin(word, family, reader, id)
+}
+
+fn is_kin(term: Str, family: Family, center: Id, id: Id) -> Bool {
+  found = kinship.to_reader(family.tree, center)[id]
+  (kin, word) = if term.strip_suffix(" by adoption") is some(start) {
+    (found.by_adoption, start)
+  } else {
+    (found.by_birth, term.trim_suffix(" by birth"))
+  }
+
+  kin is some(tie) and terms.words(tie, if id % 2 == 0 { :female } else { :male }) == word
+}
+
+test "all that's said of anyone is true, and every relative and their partner is described" (
+  tangle: Tangle,
+  couples: [Couple; 4],
+  reader: Member,
+) {
+  family = family_with(tangle, couples)
+  phrases = to_reader(family, reader)
+  for id, phrase in phrases {
+    if phrase is some(text) {
+      expect text.split_text(", and ").all(part => is_true(part, family, reader, id))
+    }
+  }
+
+  for id, found in kinship.to_reader(family.tree, reader) {
+    if found.by_birth is none and found.by_adoption is none { continue }
+    expect phrases[id] is not none
+    expect family.people[id].partnerships.all(link => phrases[link.partner] is not none)
+  }
 }
