@@ -121,6 +121,31 @@ test "each descendant is in the book once, and under each parent who is" (
   }
 }
 
+// The claims begin at the loader's lists of parents, and end at the blocks.
+test "the file's lines of descent reach the page, as text and as HTML" (
+  tangle: Tangle,
+  founder: Member,
+) {
+  family = tangled_family(tangle)
+  expect family.tree.parents == tangle.tree().parents
+
+  composed = compose(edition.for_family(family), founder, 8)
+  text = plain_text.render(composed).words().list().join(" ")
+  html = web_page.render(composed)
+  numbered = Register.new(family.tree, founder)
+  for at, entry in numbered.entries {
+    (number, name) = (at + 1, "P{entry.person} Lee")
+    expect html.count("<b>{number}.</b>{name} ") == 1
+    expect text.count(" {number}. {name} is ") + text.count(" {number}. {name} has ") == 1
+
+    under = entry.under else continue
+    lines =
+      family.tree.parents[entry.person].count(parent => numbered.number(parent.id) is not none)
+    pointer = ": see No. {number}, listed under P{under} Lee"
+    expect text.count(pointer) == lines - 1 and html.count(pointer) == lines - 1
+  }
+}
+
 test "the name list has just the people that the book names" (
   tangle: Tangle,
   founder: Member,
