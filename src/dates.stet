@@ -75,9 +75,18 @@ pub fn Date.is_certainly_before(self, other: Date, by_years: Years = 0) -> Bool 
 // What the date names, without its doubt. That's never to be printed, so package.stet limits who
 // may ask.
 pub fn Date.periods(self) -> List<Period> {
+  claim result.size > 0 and result[0] == @first_period()
+
   match @form {
     :exact(period) | :about(period) | :before(period) | :after(period) => [period]
     :between(from, to) => [from, to]
+  }
+}
+
+pub spec fn Date.first_period(self) -> Period {
+  match @form {
+    :exact(period) | :about(period) | :before(period) | :after(period) => period
+    :between(period, _) => period
   }
 }
 

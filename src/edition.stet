@@ -3,7 +3,7 @@
 import ./clues { Clue }
 import ./dates { Date, Period }
 import ./family { Adoption, Event, Family, Partnership, Person, longest_life_years }
-import ./tree { Id }
+import ./tree { Id, Parent, Tree, has_parent }
 
 pub type Edition { pub readonly family: Family, pub readonly is_for_sharing: Bool }
 
@@ -24,12 +24,28 @@ pub fn for_sharing(whole: Family, this_year: Int) -> Edition {
     }
   }
 
+  // Nor is that birth the date of a twin's birth or a mother's death.
+  claim every child in 0..whole.people.size {
+    every id in 0..whole.people.size {
+      if secret_birth(whole.people[child], this_year) is some(born)
+          and is_in_household(whole.tree, child, id) {
+        result.family.people[id].birth.date != born and result.family.people[id].death?.date != born
+      }
+    }
+  }
+
   secrets = Secrets.of(whole, this_year)
-  people = List.filled_by(whole.people.size, id => {
-    person = whole.people[id]
-    giveaways = secrets.dates_in_family_of(whole, id)
-    shared_facts(person, this_year, secrets.clues, giveaways)
-  })
+  people = List.filled_by(whole.people.size, id => secrets.share(whole, id, this_year))
+
+  prove every id in 0..people.size { secrets.are_kept_by(people[id], whole.tree, id) }
+  prove every child in 0..people.size {
+    every id in 0..people.size {
+      if secret_birth(whole.people[child], this_year) is some(born)
+          and is_in_household(whole.tree, child, id) {
+        secrets.is_family_birth(whole.tree, id, born)
+      }
+    }
+  }
 
   // This step shortens the search for the proof.
   prove every shared in people {
@@ -59,6 +75,23 @@ spec fn is_safe_to_share(shared: Person, known: Person, this_year: Int) -> Bool 
 
 spec fn secret_birth(person: Person, this_year: Int) -> Date? {
   if is_known_dead(person, this_year) { none } else { person.birth.date }
+}
+
+// Whether `id` is one of the child's birth parents, or a child of one.
+spec fn is_in_household(tree: Tree, child: Int, id: Int) -> Bool {
+  0 <= child < tree.parents.size
+    and 0 <= id < tree.parents.size
+    and any parent in tree.parents[child] {
+      parent.link is :birth and (parent.id == id or has_parent(tree.parents[id], parent.id))
+    }
+}
+
+spec fn Secrets.has_birth_of(self, whole: Family, child: Int, this_year: Int) -> Bool {
+  if not (0 <= child < whole.people.size and child < whole.tree.parents.size) { return true }
+  born = secret_birth(whole.people[child], this_year) else return true
+  every parent in whole.tree.parents[child] {
+    if parent.link is :birth { @knows(parent.id, born) }
+  }
 }
 
 spec fn lacks_everywhere(shared: Family, clue: Clue) -> Bool {
@@ -95,9 +128,19 @@ fn may_be_living(person: Person, this_year: Int) -> Bool {
   person.birth.date?.is_certainly_before_year(this_year - longest_life_years) != true
 }
 
+fn Secrets.share(self, whole: Family, id: Id, this_year: Int) -> Person {
+  claim id < whole.people.size and is_safe_to_share(result, whole.people[id], this_year)
+  claim every clue in @clues { life_lacks(result, clue) }
+  claim @are_kept_by(result, whole.tree, id)
+
+  shared_facts(whole.people[id], this_year, @clues, @dates_in_family_of(whole, id))
+}
+
 fn shared_facts(person: Person, this_year: Int, secret: Set<Clue>, giveaways: [Date]) -> Person {
   claim is_safe_to_share(result, person, this_year)
   claim every clue in secret { life_lacks(result, clue) }
+  claim result.birth.date is none or result.birth.date == person.birth.date
+  claim result.death?.date is none or result.death?.date == person.death?.date
   claim every date in giveaways { result.birth.date != date and result.death?.date != date }
 
   // The dead keep their birth date, unless it's a living relative's too.
@@ -170,8 +213,11 @@ fn Secrets.of(whole: Family, this_year: Int) -> Secrets {
     }
   }
 
+  claim every child in 0..whole.people.size { result.has_birth_of(whole, child, this_year) }
+
   var secrets = Secrets {}
   for id, person in whole.people {
+    invariant every child in 0..id { secrets.has_birth_of(whole, child, this_year) }
     invariant every done in whole.people[..id] {
       if secret_birth(done, this_year) is some(date) and clues.to_date(date) returns secret {
         every clue in secret { secrets.clues.has(clue) }
@@ -180,19 +226,44 @@ fn Secrets.of(whole: Family, this_year: Int) -> Secrets {
 
     born = person.birth.date else continue
     if not may_be_living(person, this_year) { continue }
-    secrets.clues.extend(clues.to_date(born))
-    for parent in whole.tree.parents[id] {
-      if parent.link is not :birth { continue }
-      for period in born.periods() { secrets.by_birth_parent.add((parent.id, period)) }
-    }
+    secrets.add(born, whole.tree.parents[id])
   }
 
   secrets
 }
 
+fn Secrets.add(edit self, born: Date, parents: [Parent]) {
+  claim every clue in old @clues { @clues.has(clue) }
+  claim every clue in clues.to_date(born) { @clues.has(clue) }
+  claim every birth in old @by_birth_parent { @by_birth_parent.has(birth) }
+  claim every parent in parents { parent.link is :adoption or @knows(parent.id, born) }
+
+  @clues.extend(clues.to_date(born))
+  for at, parent in parents {
+    invariant every birth in old @by_birth_parent { @by_birth_parent.has(birth) }
+    invariant every done in parents[..at] { done.link is :adoption or @knows(done.id, born) }
+
+    if parent.link is :birth {
+      @by_birth_parent.extend(born.periods().map(period => (parent.id, period)))
+    }
+  }
+}
+
+spec fn Secrets.knows(self, parent: Id, born: Date) -> Bool {
+  @by_birth_parent.has((parent, born.first_period()))
+}
+
 // Those of a person's own dates that name the birth date of a child, brother or sister who may be
 // living. They belong to a twin, or to a mother who died in childbirth, or "after" it.
 fn Secrets.dates_in_family_of(self, whole: Family, id: Id) -> List<Date> {
+  claim if whole.people[id].birth.date is some(date) and @is_family_birth(whole.tree, id, date) {
+    result.has(date)
+  }
+
+  claim if whole.people[id].death?.date is some(date) and @is_family_birth(whole.tree, id, date) {
+    result.has(date)
+  }
+
   person = whole.people[id]
   household = whole.tree.parents[id].map(parent => parent.id) + [id]
   [person.birth.date, person.death?.date]
@@ -201,6 +272,17 @@ fn Secrets.dates_in_family_of(self, whole: Family, id: Id) -> List<Date> {
       date => date.periods()
         .any(period => household.any(parent => @by_birth_parent.has((parent, period))))
     )
+}
+
+spec fn Secrets.is_family_birth(self, tree: Tree, id: Id, date: Date) -> Bool {
+  id < tree.parents.size
+    and (@knows(id, date) or any parent in tree.parents[id] { @knows(parent.id, date) })
+}
+
+// Neither of the person's dates is the birth date of a child, brother or sister who may be living.
+spec fn Secrets.are_kept_by(self, shared: Person, tree: Tree, id: Id) -> Bool {
+  not (shared.birth.date is some(born) and @is_family_birth(tree, id, born))
+    and not (shared.death?.date is some(died) and @is_family_birth(tree, id, died))
 }
 
 // The lines of the title and the notes that were left out, other than those that were marked
