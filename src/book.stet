@@ -93,12 +93,11 @@ fn Composer.add_generations(edit self) {
   claim follows(@blocks, @family.tree, @register, @register.entries.size)
 
   for position, entry in @register.entries {
+    // The entries before this one are in the book, each with its children.
     invariant follows(@blocks, @family.tree, @register, position)
 
     if @register.entries.get(position - 1)?.generation != entry.generation {
-      heading: Block = :heading("The {terms.ordinal(entry.generation)} generation")
-      proof still_follows(@blocks, [heading], @family.tree, @register, position)
-      @blocks.push(heading)
+      @blocks.push(:heading("The {terms.ordinal(entry.generation)} generation"))
     }
 
     section = @section(position + 1, entry.person)

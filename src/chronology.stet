@@ -9,14 +9,9 @@ pub fn mistakes(family: Family, this_year: Int) -> List<Mistake> {
 
   var found = List<Mistake>()
   for id, person in family.people {
-    invariant if found.is_empty() {
-      every done in 0..id { is_possible_life(family, done) }
-    }
-
     var report = Report { person, this_year }
     report.check_life()
     for at, parent in family.tree.parents[id] {
-      invariant report.person == person
       invariant if report.found.is_empty() {
         dies_in_order(person) and every done in family.tree.parents[id][..at] {
           is_possible_birth(family, person, done)

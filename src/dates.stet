@@ -199,8 +199,6 @@ fn parse_range(words: [Str]) -> Form? {
 fn parse_period(words: [Str]) -> Period? {
   claim if result is not none {
     every word in words { word != "?" }
-  } by {
-    prove not is_number_or_month("?")
   }
 
   claim if result is not none {

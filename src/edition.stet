@@ -240,7 +240,6 @@ fn Secrets.add(edit self, born: Date, parents: [Parent]) {
 
   @clues.extend(clues.to_date(born))
   for at, parent in parents {
-    invariant every birth in old @by_birth_parent { @by_birth_parent.has(birth) }
     invariant every done in parents[..at] { done.link is :adoption or @knows(done.id, born) }
 
     if parent.link is :birth {

@@ -32,23 +32,10 @@ pub fn read(file: [u8], this_year: Int) -> Family {
 
   // A record may name people who come later in the file, so everyone is added before any link.
   person_records = typed.records.filter(record => record.kind is :person)
-  for record in person_records {
-    invariant if Loader.report called or not (outline.Outline.add_line never failed) {
-      loader.mistakes.size > 0
-    }
-
-    loader.add_person(record)
-  }
-
-  for id, record in person_records {
-    invariant if Loader.report called or not (outline.Outline.add_line never failed) {
-      loader.mistakes.size > 0
-    }
-
-    loader.add_birth_parents(id, record)
-  }
-
+  for record in person_records { loader.add_person(record) }
+  for id, record in person_records { loader.add_birth_parents(id, record) }
   for record in typed.records {
+    // Whatever was reported is still on the list.
     invariant if Loader.report called or not (outline.Outline.add_line never failed) {
       loader.mistakes.size > 0
     }
@@ -213,9 +200,6 @@ fn Loader.people_named(edit self, line: Int, text: Str) -> List<Id>? {
   keys = unicode.name_key(text).replace(",", " ")
   var found = List<Id>(), are_all_good = true
   for key in keys.words().filter(word => word != "and") {
-    invariant @mistakes.size >= (old @mistakes).size
-    invariant if not are_all_good or Loader.report called { @mistakes.size > 0 }
-
     if @ids.get(key) is some(id) and not found.has(id) {
       found.push(id)
     } else {

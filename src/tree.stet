@@ -52,16 +52,7 @@ pub fn Tree.new(given_parents: [List<Parent>], eldest_first: [Id]) -> Tree {
 
   var parents = List.filled(given_parents.size, List<Parent>())
   var children = List.filled(given_parents.size, List<Id>())
-  for at, child in eldest_first {
-    invariant parents.size == given_parents.size and agree(parents, children)
-    invariant every id in 0..parents.size {
-      every parent in parents[id] { given_parents[id].has(parent) }
-    }
-
-    invariant every done in eldest_first[..at] {
-      done < parents.size and are_as_given(parents[done], given_parents[done])
-    }
-
+  for child in eldest_first {
     link(edit parents, edit children, child, given_parents[child])
   }
 
@@ -88,15 +79,7 @@ fn link(
   claim are_as_given(parents[child], given)
   claim every other in 0..parents.size { other == child or parents[other] == (old parents)[other] }
 
-  for at, parent in given {
-    invariant agree(parents, children) and parents.size == (old parents).size
-    invariant every other in 0..parents.size {
-      other == child or parents[other] == (old parents)[other]
-    }
-
-    invariant every known in parents[child] { given.has(known) }
-    invariant every done in given[..at] { has_parent(parents[child], done.id) }
-
+  for parent in given {
     if parents[child].any(known => known.id == parent.id) { continue }
     parents[child].push(parent)
     children[parent.id].push(child)

@@ -1,28 +1,11 @@
 // Adding blocks to the end of a book leaves its earlier entries as they were.
 part of book
 
-proof fn keeps_section(
-  blocks: [Block],
-  more: [Block],
-  tree: Tree,
-  register: Register,
-  number: Int,
-) {
-  require has_section(blocks, tree, register, number)
-  claim has_section(blocks + more, tree, register, number)
-
-  prove every start in 0..blocks.size {
-    every end in start..=blocks.size { (blocks + more)[start..end] == blocks[start..end] }
-  }
-}
-
 proof fn still_follows(blocks: [Block], more: [Block], tree: Tree, register: Register, count: Int) {
   require follows(blocks, tree, register, count), every block in more { block is not :entry(_, _) }
   claim follows(blocks + more, tree, register, count)
 
-  prove every number in 1..=count { has_section(blocks + more, tree, register, number) } by {
-    keeps_section(blocks, more, tree, register, number)
-  }
+  prove every number in 1..=count { has_section(blocks + more, tree, register, number) }
 }
 
 proof fn follows_further(
@@ -35,13 +18,8 @@ proof fn follows_further(
   require follows(blocks, tree, register, count), is_section(section, tree, register, count + 1)
   claim follows(blocks + section, tree, register, count + 1)
 
-  prove every number in 1..=count { has_section(blocks + section, tree, register, number) } by {
-    keeps_section(blocks, section, tree, register, number)
-  }
+  prove every number in 1..=count { has_section(blocks + section, tree, register, number) }
 
   prove (blocks + section)[blocks.size..blocks.size + section.size] == section
-  prove has_section(blocks + section, tree, register, count + 1)
   prove section == [section[0]] + section[1..]
-  prove entry_numbers(section[1..]).size == 0
-  prove entry_numbers(section) == [count + 1]
 }

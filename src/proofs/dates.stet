@@ -8,9 +8,6 @@ proof fn has_questioned_word(text: Str) {
   }
 
   lower = text.lower_ascii()
-  prove lower.bytes.has('?')
-  replacing_keeps(lower, ",", " ", '?')
-  replacing_keeps(lower.replace(",", " "), ".", " ", '?')
   replacing_keeps(lower.replace(",", " ").replace(".", " "), "?", " ? ", '?')
   if spaced(text) returns plain { splitting_keeps(plain) }
 }
@@ -22,7 +19,6 @@ proof fn replacing_keeps(text: [u8], old_part: [u8], new_part: [u8], byte: u8) {
 
   if old_part.size > 0 and text.find_bytes(old_part) is some(at) {
     rest = text[at + old_part.size..]
-    prove text == text[..at] + old_part + rest
     if rest.has(byte) { replacing_keeps(rest, old_part, new_part, byte) }
   }
 }
@@ -33,23 +29,11 @@ proof fn splitting_keeps(text: [u8]) {
   decreases text.size
 
   start = text.word_start(0)
-  prove start < text.size
   end = text.word_end(start + 1)
-  prove text.word_list() == [text[start..end]] + text[end..].word_list()
   if text[end..].has('?') { splitting_keeps(text[end..]) } else { prove text[start..end].has('?') }
 }
 
 proof fn has_no_question(word: [u8]) {
   require is_number_or_month(word)
   claim not word.has('?')
-
-  if word.has('?') { parts_keep(word) }
-}
-
-proof fn parts_keep(word: [u8]) {
-  require word.has('?')
-  claim any piece in word.parts('-') { piece.has('?') }
-  decreases word.size
-
-  if word.find('-') is some(at) and word[at + 1..].has('?') { parts_keep(word[at + 1..]) }
 }
