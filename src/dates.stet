@@ -170,7 +170,7 @@ spec fn is_number(word: [u8]) -> Bool {
 }
 
 spec fn is_month(word: [u8]) -> Bool {
-  word.size >= 3 and any name in time.month_names { name.lower_ascii().starts_with(word) }
+  word.size >= 3 and any name in lower_month_names { name.starts_with(word) }
 }
 
 fn parse_form(words: [Str]) -> Form? {
@@ -236,8 +236,13 @@ pub fn parse_month(word: Str) -> time.Month? {
   claim if result is not none { is_month(word) }
 
   if word.size < 3 { return none }
-  time.Month.of(1 + try time.month_names.find_where(name => name.lower_ascii().starts_with(word)))
+  time.Month.of(1 + try lower_month_names.find_where(name => name.starts_with(word)))
 }
+
+const lower_month_names: [Str; 12] = [
+  "january", "february", "march", "april", "may", "june", "july", "august", "september", "october",
+  "november", "december",
+]
 
 fn parse_day(year_word: Str, month: time.Month, day_word: Str) -> Period? {
   year = try parse_year(year_word)

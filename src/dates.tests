@@ -80,3 +80,4 @@ test "an age is as sure as its dates" {
 }
 
 expect years_in("At 12 Mill Lane (1950-1961), from 3/4/1949; tel. 55512") == [1950, 1961, 1949]
+expect lower_month_names.join(" ") == time.month_names.join(" ").lower_ascii()

@@ -22,11 +22,16 @@ pub fn is_in(text: Str) -> Bool {
     .split_where(plain, c => not unicode.is_letter(c) and not c.is_digit())
     .filter(word => not word.is_empty())
   spaced = " {words.join(" ")} "
-  text.contains("?") or offers_another_date(words) or padded.any(phrase => spaced.contains(phrase))
+  text.contains("?")
+    or offers_another_date(words)
+    or (words.any(word => last_words.has(word)) and padded.any(phrase => spaced.contains(phrase)))
 }
 
 // With a space at each end, a phrase only matches whole words.
 const padded: List<Text> = phrases.map(phrase => " {phrase} ")
+
+// Most places have none of these, which saves looking for each phrase.
+const last_words: Set<Text> = Set.of(phrases.map(phrase => "{phrase.cut_last(' ').1 else phrase}"))
 
 // As in "3 May 1850 in Leeds, or 4 May".
 fn offers_another_date(words: [Str]) -> Bool {
@@ -46,3 +51,4 @@ expect is_in(
 expect is_in(each("in Leeds, or 4 May", "in Leeds or June"))
 expect not is_in(each("at sea", "in Fishguard", "in Most", "in Leeds or York", "in Portland, OR"))
 expect not is_in(each("in or near Leeds", "in Danzig, later Gdańsk", "at home after a fall"))
+expect phrases.all(phrase => is_in("in Leeds, {phrase}"))
