@@ -8,6 +8,9 @@
 - **Is the birth date all that a sharing edition should withhold?** Other facts can give it away,
   so those are withheld too, as listed below. Children stay in order of birth, so that all editions
   have the same numbers, and that does show who is older.
+- **Can a child be born more than a year after the father's death?** It's possible today, but far
+  likelier to be a slip, so it's refused. For a real case, write `died: yes` and put the date in a
+  note.
 - **Is the family file already in some format, such as GEDCOM?** The spec names none, so the program
   has its own, made for typing by hand.
 
@@ -49,6 +52,7 @@
   mistakes are mended.
 - A year has four digits, and can't be part of a name or a place. 3/4/1921 is refused as ambiguous.
   A name can't have a short date either, such as 3/5/90.
+- Doubt after a date is refused even if it's about the place, since the two can't be told apart.
 - A line under a note that reads like the start of a record, such as `person b`, is a mistake.
 - With no date, a death, divorce or separation that has "unknown" or a word of doubt is a mistake,
   since it may not have happened. The exception is "died: unknown" by itself.
