@@ -54,6 +54,12 @@ test "a record that's indented under a note is reported, and isn't made part of 
   expect found.size == 1 and found[0].starts_with("4: this looks like a record")
 }
 
+test "a line of a note that reads like a field, or like a comment, is reported" {
+  rest = each("died: in York", "note: the child isn't his", "#12 Mill Lane")
+  found = mistakes_in("person a\n  private note: As she wrote in the\n    {rest}\n")
+  expect found.size == 1 and found[0].starts_with("3: this looks like a")
+}
+
 test "prose that only begins like a record goes on with the note" {
   prose = each(
     "person.",
