@@ -60,6 +60,33 @@ test "a line of a note that reads like a field, or like a comment, is reported" 
   expect found.size == 1 and found[0].starts_with("3: this looks like a")
 }
 
+type Piece = label(Label) | kind(Kind) | word | house_number
+
+fn Piece.typed(self) -> Text {
+  match self {
+    :label(label) => "{label.text}:"
+    :kind(kind) => kind.name
+    :word => "b"
+    :house_number => "#12"
+  }
+}
+
+test "whatever is indented under a note is all in that note, or is reported" (
+  lines: [(Piece, List<Piece>); 2],
+) {
+  (label, indent) = (each(Label.note, Label.private_note), each("    ", "\t", "\u{a0}\u{a0}\u{a0}"))
+  texts =
+    lines.map(((first, rest)) => "{first.typed()} {rest.map(piece => piece.typed()).join(" ")}")
+  var mistakes = List<Mistake>()
+  outline = read("person a\n  {label.text}: So\n{indent}{texts.join("\n{indent}")}", edit mistakes)
+  if not mistakes.is_empty() { return }
+
+  fields: List<Field> = [
+    Field { line: 2, label, value: "So {texts.join(" ").words().list().join(" ")}" },
+  ]
+  expect outline == Outline { records: [Record { line: 1, kind: :person, subject: "a", fields }] }
+}
+
 test "prose that only begins like a record goes on with the note" {
   prose = each(
     "person.",
