@@ -53,7 +53,8 @@
 - A year has four digits, and can't be part of a name or a place. 3/4/1921 is refused as ambiguous.
   A name can't have a short date either, such as 3/5/90.
 - Doubt after a date is refused even if it's about the place, since the two can't be told apart.
-- A line under a note that reads like the start of a record, such as `person b`, is a mistake.
+- A line that's indented under a note is a mistake if it reads like a record (`person b`) or a field
+  (`died: young`), or begins as `#12` does. Any other that begins with `#` is a comment.
 - With no date, a death, divorce or separation that has "unknown" or a word of doubt is a mistake,
   since it may not have happened. The exception is "died: unknown" by itself.
 - A field that's left blank counts as not given. IDs ignore case.

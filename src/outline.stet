@@ -57,25 +57,27 @@ fn Outline.add_line(edit self, line: Int, bytes: [u8], note_indent: Int?) -> Int
     else fail Refusal { message: "this line isn't UTF-8. Save the file as UTF-8" }
   text = unicode.words(typed).join(" ")
   if text.is_empty() { return none }
-  if text.starts_with("#") { return note_indent }
+  indent = indent_of(typed)
+  is_under_note = note_indent is some(outer) and indent > outer
+  if text.starts_with("#") {
+    if is_under_note and text.get(1)?.is_digit() == true { fail ambiguous("a comment") }
+    return note_indent
+  }
+
   if text.char_list().any(c => unicode.category(c) is :control) {
     fail Refusal { message: "this line has a control character in it" }
   }
 
-  indent = typed[..typed.size - typed.trim_start().size].replace("\t", "        ").size
   (head, value) = text.cut(':')
   if value is some(given) and label_named(head) is some(label) {
+    if is_under_note { fail ambiguous("a field") }
     @add_field(Field { line, label, value: given.trim() })
     return if label is :note | :private_note { indent } else { none }
   }
 
-  if note_indent is some(outer) and indent > outer {
+  if is_under_note {
     // If a record were taken as part of the note, its fields would go to the person above.
-    if looks_like_heading(text) {
-      advice = "Indent it less to start a record, or move a word up to go on with the note"
-      fail Refusal { message: "this looks like a record, but it's indented under a note. {advice}" }
-    }
-
+    if looks_like_heading(text) { fail ambiguous("a record") }
     @continue_note(text)
     return note_indent
   }
@@ -91,6 +93,16 @@ fn Outline.add_line(edit self, line: Int, bytes: [u8], note_indent: Int?) -> Int
 
   @records.push(Record { line, kind, subject: subject else "" })
   none
+}
+
+fn indent_of(line: Str) -> Int {
+  unicode.split_prefix_where(line, c => c.is_space()).0.replace("\t", "        ").char_count()
+}
+
+// Either reading of such a line could make a wrong book, or share part of a private note.
+fn ambiguous(what: Str) -> Refusal {
+  advice = "Indent it less if it is one, or move a word up to go on with the note"
+  Refusal { message: "this looks like {what}, but it's indented under a note. {advice}" }
 }
 
 // Tells "person b" or "marriage ann and tom" from prose that begins with the same word, such as

@@ -26,14 +26,14 @@ test "a file from Windows, with loose spacing and capitals, is read" {
     }
 }
 
-test "a note goes on over lines that are indented deeper, but never swallows a field" {
+test "a note goes on over lines that are indented deeper, and ends at the next field" {
   outline = outline_of("""
     person ann
       note: She was a
         person of
         # not this
         one motto: thrift.
-        born: 1900
+      born: 1900
     """)
   expect outline.records[0].fields.map(field => field.value)
     == ["She was a person of one motto: thrift.", "1900"]
