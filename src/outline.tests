@@ -102,6 +102,11 @@ test "prose that only begins like a record goes on with the note" {
     == "The {prose}"
 }
 
+test "a person's title isn't taken for the book's" {
+  found = mistakes_in("person a\n  name: Ann Lee\n  title: Lady\n")
+  expect found.size == 1 and found[0].starts_with("3: \"title\" is the book's")
+}
+
 test "a blank field isn't given" {
   expect outline_of("person ann\n  died:\n").records[0].field(:died) is none
 }
