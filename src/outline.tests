@@ -107,6 +107,18 @@ test "a person's title isn't taken for the book's" {
   expect found.size == 1 and found[0].starts_with("3: \"title\" is the book's")
 }
 
+test "a field that's indented under a record is that record's, or is reported" {
+  (kind, label) = (each(Kind.all), each(Label.all))
+  var mistakes = List<Mistake>()
+  outline = read("{kind.name} a\n  {label.text}: x", edit mistakes)
+  fields: List<Field> = [Field { line: 2, label, value: "x" }]
+  if label.belongs_in == kind {
+    expect outline == Outline { records: [Record { line: 1, kind, subject: "a", fields }] }
+  } else {
+    expect mistakes.map(mistake => mistake.line) == [2]
+  }
+}
+
 test "a blank field isn't given" {
   expect outline_of("person ann\n  died:\n").records[0].field(:died) is none
 }
