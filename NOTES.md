@@ -55,6 +55,7 @@
 - Doubt after a date is refused even if it's about the place, since the two can't be told apart.
 - A line that's indented under a note is a mistake if it reads like a record (`person b`) or a field
   (`died: young`), or begins as `#12` does. Any other that begins with `#` is a comment.
+- A `title:` that's indented under a record is a mistake, since it may be a person's title.
 - With no date, a death, divorce or separation that has "unknown" or a word of doubt is a mistake,
   since it may not have happened. The exception is "died: unknown" by itself.
 - A field that's left blank counts as not given. IDs ignore case.

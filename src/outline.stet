@@ -71,6 +71,11 @@ fn Outline.add_line(edit self, line: Int, bytes: [u8], note_indent: Int?) -> Int
   (head, value) = text.cut(':')
   if value is some(given) and label_named(head) is some(label) {
     if is_under_note { fail ambiguous("a field") }
+    if label is :title and indent > 0 and not @records.is_empty() {
+      advice = "Don't indent it, or if it's a person's title, put it in their name or a note"
+      fail Refusal { message: "\"title\" is the book's. {advice}" }
+    }
+
     @add_field(Field { line, label, value: given.trim() })
     return if label is :note | :private_note { indent } else { none }
   }
