@@ -119,6 +119,16 @@ test "a field that's indented under a record is that record's, or is reported" {
   }
 }
 
+test "a private note isn't run into the note above it by a line break of another kind" {
+  found = mistakes_in("person a\n  note: Sang.\u{2028}  private note: Drank.\n")
+  expect found.size == 1 and found[0].starts_with("2: this line has a line break")
+}
+
+test "a comment after a value isn't taken as part of it" {
+  found = mistakes_in("person a\n  died: 2000 in York  # ask Bob\n")
+  expect found == ["2: a comment needs a line of its own"]
+}
+
 test "a blank field isn't given" {
   expect outline_of("person ann\n  died:\n").records[0].field(:died) is none
 }
