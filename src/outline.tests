@@ -129,6 +129,24 @@ test "a comment after a value isn't taken as part of it" {
   expect found == ["2: a comment needs a line of its own"]
 }
 
+test "what looks like a line or a comment of its own is read as one, or is reported" {
+  label = each(Label.all)
+  first = each("{label.text}: x", "# x")
+  line_break = each("\n", "\r\n", "\r", "\u{b}", "\u{c}", "\u{85}", "\u{2028}", "\u{2029}")
+  var mistakes = List<Mistake>()
+  start = "{(label.belongs_in else :person).name} a\n"
+  outline = read("{start}{first}{line_break}person b", edit mistakes)
+  expect not mistakes.is_empty() or outline.records.last()?.subject == "b"
+
+  // A note is printed as it's typed.
+  if label is :note | :private_note { return }
+  expect mistakes_in("{start}{label.text}: x{each(" # y", "\t#y", " #")}").size == 1
+}
+
+test "a number sign, and a page break between lines, aren't mistakes" {
+  _ = outline_of("\u{c}person a\n  occupation: C# tutor at #12\n  note: Cabin # 4\u{c}\r\n")
+}
+
 test "a blank field isn't given" {
   expect outline_of("person ann\n  died:\n").records[0].field(:died) is none
 }
