@@ -56,6 +56,8 @@
 - A line that's indented under a note is a mistake if it reads like a record (`person b`) or a field
   (`died: young`), or begins as `#12` does. Any other that begins with `#` is a comment.
 - A `title:` that's indented under a record is a mistake, since it may be a person's title.
+- A comment after a field's value is a mistake, except in a note, where it's printed. So is a line
+  break other than LF or CR LF in the middle of a line.
 - With no date, a death, divorce or separation that has "unknown" or a word of doubt is a mistake,
   since it may not have happened. The exception is "died: unknown" by itself.
 - A field that's left blank counts as not given. IDs ignore case.

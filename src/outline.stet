@@ -57,10 +57,14 @@ fn Outline.add_line(edit self, line: Int, bytes: [u8], note_indent: Int?) -> Int
     else fail Refusal { message: "this line isn't UTF-8. Save the file as UTF-8" }
   text = unicode.words(typed).join(" ")
   if text.is_empty() { return none }
+  if unicode.trim(typed).char_list().any(c => is_line_break(c)) {
+    fail Refusal { message: "this line has a line break of another kind in it. Type it again" }
+  }
+
   indent = indent_of(typed)
   is_under_note = note_indent is some(outer) and indent > outer
   if text.starts_with("#") {
-    if is_under_note and text.get(1)?.is_digit() == true { fail ambiguous("a comment") }
+    if is_under_note and not starts_comment(text) { fail ambiguous("a comment") }
     return note_indent
   }
 
@@ -76,8 +80,13 @@ fn Outline.add_line(edit self, line: Int, bytes: [u8], note_indent: Int?) -> Int
       fail Refusal { message: "\"title\" is the book's. {advice}" }
     }
 
+    is_note = label is :note | :private_note
+    if not is_note and given.words().any(word => starts_comment(word)) {
+      fail Refusal { message: "a comment needs a line of its own" }
+    }
+
     @add_field(Field { line, label, value: given.trim() })
-    return if label is :note | :private_note { indent } else { none }
+    return if is_note { indent } else { none }
   }
 
   if is_under_note {
@@ -99,6 +108,12 @@ fn Outline.add_line(edit self, line: Int, bytes: [u8], note_indent: Int?) -> Int
   @records.push(Record { line, kind, subject: subject else "" })
   none
 }
+
+// An editor may show any of these as the end of a line.
+fn is_line_break(c: Char) -> Bool { c is '\u{a}'..='\u{d}' | '\u{85}' | '\u{2028}' | '\u{2029}' }
+
+// "#12" may be the number of a house.
+fn starts_comment(text: Str) -> Bool { text.starts_with("#") and text.get(1)?.is_digit() != true }
 
 fn indent_of(line: Str) -> Int {
   unicode.split_prefix_where(line, c => c.is_space()).0.replace("\t", "        ").char_count()
