@@ -47,6 +47,29 @@ test "a dead twin, and a mother who died in childbirth, don't give a birth date 
   expect people[3].birth.date is not none
 }
 
+test "nor do they if the dates are typed in more or less detail, or are days apart" {
+  (living, dead) =
+    each(("1990", "3 May 1990"), ("3 May 1990", "May 1990"), ("3 May 1990", "5 May 1990"))
+  people = shared_people([
+    "Mum; born: 1960; died: {dead}",
+    "Ann; born: {living}; parents: mum",
+    "Twin; born: {dead}; died: 2001; parents: mum",
+  ])
+  expect people[0].death == Event {} and people[2].birth == Event {}
+}
+
+test "nor does a twin who was adopted along with them" {
+  twin = shared_people([
+    "Twin; born: 3 May 1990; died: 2001",
+    "Ann; born: 3 May 1990",
+    "Mum",
+    "adoption ann by mum; adopted: 10 May 1990",
+    "adoption twin by mum; adopted: 10 May 1990",
+  ])[0]
+  expect twin.birth == Event {} and twin.adoptions[0].event == Event {}
+  expect twin.death?.date == dates.parse("2001")
+}
+
 test "nor does a note, an occupation or an adoption" {
   whole = family_of([
     "Gran; died: 2000; note: Held Ann on 3/5/1990.; note: Retired in 1985.; private note: Drank.",
