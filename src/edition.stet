@@ -24,12 +24,13 @@ pub fn for_sharing(whole: Family, this_year: Int) -> Edition {
     }
   }
 
-  // Nor is that birth the date of a twin's birth or a mother's death.
+  // Nor is any date of a parent, brother or sister in that year, as a twin's birth or a mother's
+  // death may be.
   claim every child in 0..whole.people.size {
     every id in 0..whole.people.size {
       if secret_birth(whole.people[child], this_year) is some(born)
           and is_in_household(whole.tree, child, id) {
-        result.family.people[id].birth.date != born and result.family.people[id].death?.date != born
+        avoids_year(result.family.people[id], born.first_period().year)
       }
     }
   }
@@ -77,13 +78,23 @@ spec fn secret_birth(person: Person, this_year: Int) -> Date? {
   if is_known_dead(person, this_year) { none } else { person.birth.date }
 }
 
-// Whether `id` is one of the child's birth parents, or a child of one.
+// Whether `id` is one of the child's parents, or a child of one.
 spec fn is_in_household(tree: Tree, child: Int, id: Int) -> Bool {
   0 <= child < tree.parents.size
     and 0 <= id < tree.parents.size
     and any parent in tree.parents[child] {
-      parent.link is :birth and (parent.id == id or has_parent(tree.parents[id], parent.id))
+      parent.id == id or has_parent(tree.parents[id], parent.id)
     }
+}
+
+spec fn avoids_year(person: Person, year: Int) -> Bool {
+  not is_in_year(person.birth, year)
+    and not (person.death is some(death) and is_in_year(death, year))
+    and every adoption in person.adoptions { not is_in_year(adoption.event, year) }
+}
+
+spec fn is_in_year(event: Event, year: Int) -> Bool {
+  event.date is some(date) and date.first_period().year == year
 }
 
 spec fn Secrets.has_birth_of(self, whole: Family, child: Int, this_year: Int) -> Bool {
