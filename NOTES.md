@@ -43,8 +43,9 @@
   may be living, in full or as in '90 and 3/5/90, or their birthday without a year, as in "3 May".
   Each one that's left out is reported by its line, unless it was marked private. A place with such
   a date in it is left out too, and isn't reported.
-- It withholds a birth or death date that names the birth date of a child, brother or sister who may
-  be living, even with "about" or "after", as with a twin or a death in childbirth.
+- It withholds a date of birth, death or adoption that names the birth year of a child, brother or
+  sister who may be living, even with "about" or "after", and even if they're so by adoption. It
+  may be a twin's, or that of a death from childbirth.
 - No book is written from a file with a mistake. That includes someone who is their own ancestor, a
   date that names a future year, and an event outside a person's lifetime, which is at most 125
   years. A birth or an adoption has to be in the parent's lifetime too, though a birth may be up to

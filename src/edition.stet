@@ -1,7 +1,8 @@
 // Decides what an edition may say. A book is written from an Edition alone, so a fact that's taken
 // out here can't turn up in a sketch, a chart, the name list or an age.
+import time
 import ./clues { Clue }
-import ./dates { Date, Period }
+import ./dates { Date }
 import ./family { Adoption, Event, Family, Partnership, Person, longest_life_years }
 import ./tree { Id, Parent, Tree, has_parent }
 
@@ -88,21 +89,21 @@ spec fn is_in_household(tree: Tree, child: Int, id: Int) -> Bool {
 }
 
 spec fn avoids_year(person: Person, year: Int) -> Bool {
-  not is_in_year(person.birth, year)
-    and not (person.death is some(death) and is_in_year(death, year))
-    and every adoption in person.adoptions { not is_in_year(adoption.event, year) }
+  every date: Date {
+    if has_date(person, date) { date.first_period().year != year }
+  }
 }
 
-spec fn is_in_year(event: Event, year: Int) -> Bool {
-  event.date is some(date) and date.first_period().year == year
+spec fn has_date(person: Person, date: Date) -> Bool {
+  person.birth.date == date
+    or person.death?.date == date
+    or any adoption in person.adoptions { adoption.event.date == date }
 }
 
 spec fn Secrets.has_birth_of(self, whole: Family, child: Int, this_year: Int) -> Bool {
   if not (0 <= child < whole.people.size and child < whole.tree.parents.size) { return true }
   born = secret_birth(whole.people[child], this_year) else return true
-  every parent in whole.tree.parents[child] {
-    if parent.link is :birth { @knows(parent.id, born) }
-  }
+  every parent in whole.tree.parents[child] { @knows(parent.id, born) }
 }
 
 spec fn lacks_everywhere(shared: Family, clue: Clue) -> Bool {
@@ -152,9 +153,11 @@ fn shared_facts(person: Person, this_year: Int, secret: Set<Clue>, giveaways: [D
   claim every clue in secret { life_lacks(result, clue) }
   claim result.birth.date is none or result.birth.date == person.birth.date
   claim result.death?.date is none or result.death?.date == person.death?.date
-  claim every date in giveaways { result.birth.date != date and result.death?.date != date }
+  claim every date: Date {
+    if has_date(result, date) { has_date(person, date) and not giveaways.has(date) }
+  }
 
-  // The dead keep their birth date, unless it's a living relative's too.
+  // The dead keep their birth date, unless it would give a living relative's away.
   claim if is_known_dead(person, this_year)
       and person.birth.date is some(born)
       and not giveaways.has(born) {
@@ -189,7 +192,7 @@ fn shared_facts(person: Person, this_year: Int, secret: Set<Clue>, giveaways: [D
     death: person.death.map(death => without(death, secret, giveaways)),
     adoptions: person.adoptions.map(adoption => Adoption {
       ..adoption,
-      event: without(adoption.event, secret, []),
+      event: without(adoption.event, secret, giveaways),
     }),
     partnerships,
     occupations,
@@ -215,7 +218,7 @@ fn without(event: Event, secret: Set<Clue>, giveaways: [Date]) -> Event {
 }
 
 // The births of everyone who may be living.
-type Secrets { clues: Set<Clue> = Set(), by_birth_parent: Set<(Id, Period)> = Set() }
+type Secrets { clues: Set<Clue> = Set(), years_by_parent: Set<(Id, time.Year)> = Set() }
 
 fn Secrets.of(whole: Family, this_year: Int) -> Secrets {
   claim every person in whole.people {
@@ -246,42 +249,39 @@ fn Secrets.of(whole: Family, this_year: Int) -> Secrets {
 fn Secrets.add(edit self, born: Date, parents: [Parent]) {
   claim every clue in old @clues { @clues.has(clue) }
   claim every clue in clues.to_date(born) { @clues.has(clue) }
-  claim every birth in old @by_birth_parent { @by_birth_parent.has(birth) }
-  claim every parent in parents { parent.link is :adoption or @knows(parent.id, born) }
+  claim every birth in old @years_by_parent { @years_by_parent.has(birth) }
+  claim every parent in parents { @knows(parent.id, born) }
 
   @clues.extend(clues.to_date(born))
   for at, parent in parents {
-    invariant every done in parents[..at] { done.link is :adoption or @knows(done.id, born) }
+    invariant every done in parents[..at] { @knows(done.id, born) }
 
-    if parent.link is :birth {
-      @by_birth_parent.extend(born.periods().map(period => (parent.id, period)))
-    }
+    @years_by_parent.extend(born.periods().map(period => (parent.id, period.year)))
   }
 }
 
 spec fn Secrets.knows(self, parent: Id, born: Date) -> Bool {
-  @by_birth_parent.has((parent, born.first_period()))
+  @years_by_parent.has((parent, born.first_period().year))
 }
 
-// Those of a person's own dates that name the birth date of a child, brother or sister who may be
-// living. They belong to a twin, or to a mother who died in childbirth, or "after" it.
+// Those of a person's own dates that name the birth year of a child, brother or sister who may be
+// living. They may belong to a twin, or to a mother who died of childbirth.
 fn Secrets.dates_in_family_of(self, whole: Family, id: Id) -> List<Date> {
-  claim if whole.people[id].birth.date is some(date) and @is_family_birth(whole.tree, id, date) {
-    result.has(date)
-  }
-
-  claim if whole.people[id].death?.date is some(date) and @is_family_birth(whole.tree, id, date) {
-    result.has(date)
+  claim every date: Date {
+    if has_date(whole.people[id], date) and @is_family_birth(whole.tree, id, date) {
+      result.has(date)
+    }
   }
 
   person = whole.people[id]
   household = whole.tree.parents[id].map(parent => parent.id) + [id]
-  [person.birth.date, person.death?.date]
-    .filter_map(date => date)
-    .filter(
-      date => date.periods()
-        .any(period => household.any(parent => @by_birth_parent.has((parent, period))))
-    )
+  var own = person.adoptions.filter_map(adoption => adoption.event.date)
+  if person.birth.date is some(born) { own.push(born) }
+  if person.death?.date is some(died) { own.push(died) }
+  own.filter(
+    date => date.periods()
+      .any(period => household.any(parent => @years_by_parent.has((parent, period.year))))
+  )
 }
 
 spec fn Secrets.is_family_birth(self, tree: Tree, id: Id, date: Date) -> Bool {
@@ -289,10 +289,11 @@ spec fn Secrets.is_family_birth(self, tree: Tree, id: Id, date: Date) -> Bool {
     and (@knows(id, date) or any parent in tree.parents[id] { @knows(parent.id, date) })
 }
 
-// Neither of the person's dates is the birth date of a child, brother or sister who may be living.
+// None of the person's dates is in the birth year of a child, brother or sister who may be living.
 spec fn Secrets.are_kept_by(self, shared: Person, tree: Tree, id: Id) -> Bool {
-  not (shared.birth.date is some(born) and @is_family_birth(tree, id, born))
-    and not (shared.death?.date is some(died) and @is_family_birth(tree, id, died))
+  every date: Date {
+    if has_date(shared, date) { not @is_family_birth(tree, id, date) }
+  }
 }
 
 // The lines of the title and the notes that were left out, other than those that were marked
