@@ -120,3 +120,19 @@ test "nor does a place" {
   expect ann.partnerships[0].start == Event { date: dates.parse("2015") }
   expect ann.partnerships[0].end == Event {}
 }
+
+test "nor does a note that has the birth in other words, or one that the file doesn't" {
+  (note, born) = each(
+    ("Ann was born on Christmas Day.", "25 December 1990"),
+    ("Had Ann on the 25th day of December.", "25 December 1990"),
+    ("Ann had her 30th birthday in 2020.", "25 December 1990"),
+    ("Ann was born on 4 June 1992.", "about 1990"),
+    ("Ann was born on 4 June 1992.", ""),
+  )
+  expect shared_people(["Mum; died: 2021; note: {note}", "Ann; born: {born}"])[0].notes.is_empty()
+}
+
+test "nor does a death in childbirth, where the child has no date" {
+  people = shared_people(["Mum; died: 3 May 1990 in childbirth", "Ann; parents: mum"])
+  expect people[0].death?.place is none
+}
