@@ -1,4 +1,5 @@
 import time
+import ./dates
 import ./plain_text
 import ./sample_families { family_of, id_of, this_year }
 import ./sample_trees { Member, Tangle }
@@ -252,6 +253,26 @@ test "nor do the births of the living show through any other fact, as text or as
   if founder < gossip.first_living {
     expect html.contains("born in {1900 + founder} in Hull") and html.contains("Kept bees.")
   }
+}
+
+test "a recent birth that's told of in free text isn't shared, whatever the file says of it" (
+  style: Style,
+  day: Member,
+  years_ago: u8,
+) {
+  birth = Birth { day: day + 1, month: 6, year: this_year - Int(years_ago) % 126 }
+  lead = each("born", "(b.", "DOB", "birthday", "gave birth", "a twin,", "born 1750, and then")
+  text = "Zed {lead} {birth.written(style)}"
+  in_place = if dates.years_in(text).is_empty() { "at sea with {text}" } else { "" }
+  family = family_of([
+    "title: {text}",
+    "Top; born: {in_place}; died: 2020 {in_place}; note: {text}; occupation: nurse of {text}",
+    "Ann; parents: top; born: {each("", "about 2000")}; occupation: nurse of {text}",
+    "adoption top by al; adopted: {in_place}",
+    "marriage top al; married: {in_place}; divorced: {in_place}",
+    "Al",
+  ])
+  expect not shared_text(family, 1).lower_ascii().contains("zed")
 }
 
 test "an approximate year is never printed without its doubt" {

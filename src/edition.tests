@@ -136,3 +136,12 @@ test "nor does a death in childbirth, where the child has no date" {
   people = shared_people(["Mum; died: 3 May 1990 in childbirth", "Ann; parents: mum"])
   expect people[0].death?.place is none
 }
+
+test "what's said of births long ago is kept" {
+  family = family_of([
+    "Ann; died: 3 May 1850 in childbirth; note: Her twins were born on 3 May 1850.",
+    "Bo; born: 1950 in Holborn; died: 2000; note: Stubborn, and kept to Plan B.",
+    "Cy; born: 1990",
+  ])
+  expect for_sharing(family, this_year).family.people[..2] == family.people[..2]
+}
