@@ -41,8 +41,10 @@
   of an adoption, a "died: after", and all notes.
 - It leaves out the title, or anyone's note or occupation, if it has the birth year of someone who
   may be living, in full or as in '90 and 3/5/90, or their birthday without a year, as in "3 May".
-  Each one that's left out is reported by its line, unless it was marked private. A place with such
-  a date in it is left out too, and isn't reported.
+  It also does so if the text speaks of a birth ("born", "birthday", "twin" and the like), unless
+  it gives a year, and all its dates are in full and over 125 years ago. Each one that's left out is
+  reported by its line, unless it was marked private. A place is left out by the same rules, with
+  the event's date as its year, and isn't reported.
 - It withholds a date of birth, death or adoption that names the birth year of a child, brother or
   sister who may be living, even with "about" or "after", and even if they're so by adoption. It
   may be a twin's, or that of a death from childbirth.

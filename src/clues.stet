@@ -59,7 +59,32 @@ pub fn has_short_date(text: Str) -> Bool {
     and in_text(text).any(clue => clue is :short_year(_) | :birthday(_, _))
 }
 
-type Token = number(value: Int, digits: Int) | month(Int) | ordinal(Int) | apostrophe | other
+// Whether the text speaks of a birth, and doesn't put it before `year` by giving years in full.
+pub fn may_tell_of_birth_since(text: Str, year: Int) -> Bool {
+  if not speaks_of_birth(tokens_in(text)) { return false }
+  found = in_text(text)
+  found.is_empty() or not found.all(clue => clue is :year(named) and named < year)
+}
+
+fn speaks_of_birth(tokens: [Token]) -> Bool {
+  for at, token in tokens {
+    if token is :birth_word { return true }
+    if token is :letter_b and tokens.get(at + 1) is some(next) and next is not :other {
+      return true
+    }
+  }
+
+  false
+}
+
+type Token =
+  | number(value: Int, digits: Int)
+  | month(Int)
+  | ordinal(Int)
+  | apostrophe
+  | birth_word
+  | letter_b  // It means "born" if a date follows.
+  | other
 
 fn Token.as_month(self) -> Int? {
   if self is :month(month) | :number(month, 1 | 2) and 1 <= month <= 12 { month } else { none }
@@ -88,7 +113,7 @@ fn tokens_in(text: Str) -> List<Token> {
       :apostrophe => tokens.push(:apostrophe)
       :digit => tokens.push(run.parse_digits(10).map(n => Token.number(n, run.size)) else :other)
       :letter => match run.utf8_lossy() {
-        "st" | "nd" | "rd" | "th" | "of" | "the" => {}
+        "st" | "nd" | "rd" | "th" | "day" | "of" | "the" => {}
         "twenty" => {
           tens = 20
           continue
@@ -109,9 +134,16 @@ fn tokens_in(text: Str) -> List<Token> {
 
 fn word_token(word: Str, tens: Int) -> Token {
   if dates.parse_month(word) is some(month) { return :month(month) }
+  if birth_words.has(word) { return :birth_word }
+  if word == "b" { return :letter_b }
   if word == "thirtieth" { return :ordinal(30) }
   if ordinals.find(word) is some(at) { :ordinal(tens + at + 1) } else { :other }
 }
+
+const birth_words: [Str; 16] = [
+  "born", "newborn", "firstborn", "birth", "births", "birthday", "birthdays", "birthdate", "dob",
+  "childbirth", "childbed", "baby", "twin", "twins", "triplet", "triplets",
+]
 
 const ordinals: [Str; 20] = [
   "first", "second", "third", "fourth", "fifth", "sixth", "seventh", "eighth", "ninth", "tenth",

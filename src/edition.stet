@@ -54,7 +54,8 @@ pub fn for_sharing(whole: Family, this_year: Int) -> Edition {
     every clue in secrets.clues { life_lacks(shared, clue) }
   }
 
-  title = if whole.title is some(note) and mentions_any(note.text, secrets.clues) {
+  since = this_year - longest_life_years
+  title = if whole.title is some(note) and is_telling(note.text, secrets.clues, since) {
     none
   } else {
     whole.title
@@ -164,11 +165,12 @@ fn shared_facts(person: Person, this_year: Int, secret: Set<Clue>, giveaways: [D
     result.birth.date == born
   }
 
-  occupations = person.occupations.filter(note => not mentions_any(note.text, secret))
+  since = this_year - longest_life_years
+  occupations = person.occupations.filter(note => not is_telling(note.text, secret, since))
   partnerships = person.partnerships.map(partnership => Partnership {
     ..partnership,
-    start: without(partnership.start, secret, []),
-    end: partnership.end.map(end => without(end, secret, [])),
+    start: without(partnership.start, secret, since, []),
+    end: partnership.end.map(end => without(end, secret, since, [])),
   })
 
   if may_be_living(person, this_year) {
@@ -188,16 +190,24 @@ fn shared_facts(person: Person, this_year: Int, secret: Set<Clue>, giveaways: [D
 
   Person {
     ..person,
-    birth: without(person.birth, secret, giveaways),
-    death: person.death.map(death => without(death, secret, giveaways)),
+    birth: without(person.birth, secret, since, giveaways),
+    death: person.death.map(death => without(death, secret, since, giveaways)),
     adoptions: person.adoptions.map(adoption => Adoption {
       ..adoption,
-      event: without(adoption.event, secret, giveaways),
+      event: without(adoption.event, secret, since, giveaways),
     }),
     partnerships,
     occupations,
-    notes: person.notes.filter(note => not note.is_private and not mentions_any(note.text, secret)),
+    notes: person.notes.filter(
+      note => not note.is_private and not is_telling(note.text, secret, since)
+    ),
   }
+}
+
+// Anyone who was born in the year `since` or later may be living. Text can tell of such a birth
+// even if no `born:` does.
+fn is_telling(text: Str, secret: Set<Clue>, since: Int) -> Bool {
+  mentions_any(text, secret) or clues.may_tell_of_birth_since(text, since)
 }
 
 fn mentions_any(text: Str, secret: Set<Clue>) -> Bool {
@@ -206,15 +216,18 @@ fn mentions_any(text: Str, secret: Set<Clue>) -> Bool {
   clues.in_text(text).any(clue => secret.has(clue))
 }
 
-fn without(event: Event, secret: Set<Clue>, giveaways: [Date]) -> Event {
-  Event {
-    date: if event.date is some(date) and giveaways.has(date) { none } else { event.date },
-    place: if event.place is some(place) and mentions_any(place, secret) {
-      none
-    } else {
-      event.place
-    },
+fn without(event: Event, secret: Set<Clue>, since: Int, giveaways: [Date]) -> Event {
+  date: Date? = if event.date is some(own) and giveaways.has(own) { none } else { event.date }
+  place = event.place else return Event { date }
+
+  // A place can't have a year, so the event's date says whether "in childbirth" was long ago.
+  is_withheld = if event.date?.is_certainly_before_year(since) == true {
+    mentions_any(place, secret)
+  } else {
+    is_telling(place, secret, since)
   }
+
+  if is_withheld { Event { date } } else { Event { date, place } }
 }
 
 // The births of everyone who may be living.
