@@ -84,6 +84,12 @@ test "each kind of mistake is reported on its own line" {
   expect found[0].starts_with(expected)
 }
 
+test "a name can't have the person's birth date in it, run together or in words" {
+  name = each("Ann Lee 19900503", "Ann (third of May) Lee")
+  expect mistakes_in("person a\nname: {name}\nborn: 3 May 1990")
+    == ["2: a name can't have a date in it"]
+}
+
 test "a name may have a month or a number in it" {
   name = each("April May Lee", "John Lee 3rd", "Ann O'Neil", "Baby 2 Lee")
   expect mistakes_in("person a\nname: {name}").is_empty()
