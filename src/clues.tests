@@ -1,4 +1,5 @@
 import time
+import ./family_file
 
 fn gives_away(text: Str, born: Str) -> Bool {
   secret = to_date(dates.parse(born) else panic("{born} is a date"))
@@ -32,6 +33,10 @@ test "a date is recognized however it's written" (year: time.Year, month: time.M
     "’{yy}",
   ] {
     expect gives_away("Held her on {written}, at home.", "{day} {name} {year}")
+
+    // A name is in every edition, so the file is refused.
+    file = "person a\nname: Ann {written.replace("/", "-")} Lee\nborn: {day} {name} {year}"
+    expect family_file.read(file, year) fails family_file.Mistakes { .. }
   }
 }
 
