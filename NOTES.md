@@ -54,7 +54,8 @@
   a year after the death of a parent who isn't female. Clashing dates are reported once the other
   mistakes are mended.
 - A year has four digits, and can't be part of a name or a place. 3/4/1921 is refused as ambiguous.
-  A name can't have a short date either, such as 3/5/90.
+  A name can't have a short date either, such as 3/5/90, or the person's own birth date in any form
+  that a note would be left out for, such as 19900503.
 - Doubt after a date is refused even if it's about the place, since the two can't be told apart.
 - A line that's indented under a note is a mistake if it reads like a record (`person b`) or a field
   (`died: young`), or begins as `#12` does. Any other that begins with `#` is a comment.

@@ -59,6 +59,10 @@ pub fn has_short_date(text: Str) -> Bool {
     and in_text(text).any(clue => clue is :short_year(_) | :birthday(_, _))
 }
 
+pub fn hints_at(text: Str, date: Date) -> Bool {
+  in_text(text).any(clue => to_date(date).has(clue))
+}
+
 // Whether the text speaks of a birth, and doesn't put it before `year` by giving years in full.
 pub fn may_tell_of_birth_since(text: Str, year: Int) -> Bool {
   if not speaks_of_birth(tokens_in(text)) { return false }

@@ -2,8 +2,7 @@ import time
 import ./family_file
 
 fn gives_away(text: Str, born: Str) -> Bool {
-  secret = to_date(dates.parse(born) else panic("{born} is a date"))
-  in_text(text).any(clue => secret.has(clue))
+  hints_at(text, dates.parse(born) else panic("{born} is a date"))
 }
 
 test "a date is recognized however it's written" (year: time.Year, month: time.Month, any_day: u8) {

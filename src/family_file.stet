@@ -97,12 +97,13 @@ fn Loader.add_person(edit self, record: Record) {
     @ids[key] = @people.size
   }
 
+  birth = @event(record, :born) else Event {}
   person = Person {
     line: record.line,
     key,
-    name: @name(record) else Name {},
+    name: @name(record, birth) else Name {},
     sex: @sex(record),
-    birth: @event(record, :born) else Event {},
+    birth,
     death: @death(record),
     occupations: notes_under(record, [:occupation]),
     notes: notes_under(record, [:note, :private_note]),
@@ -122,7 +123,7 @@ fn notes_under(record: Record, labels: [Label]) -> List<Note> {
     })
 }
 
-fn Loader.name(edit self, record: Record) -> Name? {
+fn Loader.name(edit self, record: Record, birth: Event) -> Name? {
   field = record.field(:name) else {
     @report(record.line, "this person has no name. If it isn't known, write \"name: Unknown\"")
     return none
@@ -131,7 +132,8 @@ fn Loader.name(edit self, record: Record) -> Name? {
   // A name is printed in every edition, so "John Lee (b. 1990)" would give away a birth date.
   if not dates.years_in(field.value).is_empty() {
     @report(field.line, "a name can't have a year in it")
-  } else if clues.has_short_date(field.value) {
+  } else if clues.has_short_date(field.value)
+      or (birth.date is some(born) and clues.hints_at(field.value, born)) {
     @report(field.line, "a name can't have a date in it")
   }
 
