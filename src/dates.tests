@@ -45,6 +45,8 @@ test "what isn't clearly a date is refused" {
   ) is none
 }
 
+expect parse(each("..1850", "1850..", "1850...", "3 May 1850 . . .")) is none
+
 test "an approximate date reads back from print as the same approximate date" (
   year: time.Year,
   month: time.Month,
