@@ -47,6 +47,15 @@ test "what isn't clearly a date is refused" {
 
 expect parse(each("..1850", "1850..", "1850...", "3 May 1850 . . .")) is none
 
+test "no mark beside a date is passed over, but a comma or a closing full stop" {
+  mark = Char(u8(each(0x21..0x7f)))
+  if mark is 'a'..='z' | 'A'..='Z' | '0'..='9' | ',' { return }
+  day = each("1850", "Mar. 3, 1850", "1850-03-03")
+  typed = each("{mark}{day}", "{mark} {day}", "{day} {mark}", "{day}{mark}{mark}")
+  expect parse(typed)?.form is not some(:exact(_))
+  expect (parse("{day}{mark}")?.form is some(:exact(_))) == (mark == '.')
+}
+
 test "an approximate date reads back from print as the same approximate date" (
   year: time.Year,
   month: time.Month,
