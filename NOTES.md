@@ -53,7 +53,7 @@
   years. A birth or an adoption has to be in the parent's lifetime too, though a birth may be up to
   a year after the death of a parent who isn't female. Clashing dates are reported once the other
   mistakes are mended.
-- A year has four digits, and can't be part of a name or a place. 3/4/1921 is refused as ambiguous.
+- A year has four digits, and can't be part of a name or a place. 3/4/1921 and 1921.. are refused.
   A name can't have a short date either, such as 3/5/90, or the person's own birth date in any form
   that a note would be left out for, such as 19900503.
 - Doubt after a date is refused even if it's about the place, since the two can't be told apart.

@@ -139,8 +139,20 @@ pub fn parse(text: Str) -> Date? {
     }
   }
 
+  if has_stray_dot(text) { return none }
   plain = spaced(text)
   Date { form: try parse_form(plain.words().list()) }
+}
+
+// A dot may end "Mar." or a sentence, but "..1921" and "1921.." say before and after.
+fn has_stray_dot(text: Str) -> Bool {
+  for at, byte in text.bytes {
+    if byte != '.' { continue }
+    previous = text.get(at - 1) else return true
+    if not previous.is_letter() and not previous.is_digit() and previous != '?' { return true }
+  }
+
+  false
 }
 
 fn spaced(text: Str) -> Text {
