@@ -71,6 +71,12 @@ test "doubt about a date isn't taken for its place" {
     "in Leeds at a guess",
     "in Leeds, I think",
     "in Leeds?",
+    "in Leeds (est.)",
+    "in Leeds, prob.",
+    "in Leeds, tbc",
+    "in Leeds ~",
+    "in dispute",
+    "at the outside",
   )
   expect parse("{date} {doubt}") is none
 }
