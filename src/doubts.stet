@@ -13,8 +13,12 @@ const phrases: List<Text> = [
   "unverified", "doubt", "doubtful", "think", "believe", "believed", "opinion", "my view",
   "in theory", "or so", "or about", "or before", "or after", "or earlier", "or later",
   "or the day", "or the next", "or the year", "about that", "around that", "about then",
-  "around then",
+  "around then", "abt", "abouts", "prob", "poss", "calc", "calculated", "tbc", "disputed",
+  "in dispute", "in question", "questionable", "the outside",
 ]
+
+// "Est" with a capital may be a place.
+const marks: [Str; 5] = ["?", "~", "(est)", "(est.", " est."]
 
 pub fn is_in(text: Str) -> Bool {
   plain = text.lower_ascii()
@@ -22,7 +26,7 @@ pub fn is_in(text: Str) -> Bool {
     .split_where(plain, c => not unicode.is_letter(c) and not c.is_digit())
     .filter(word => not word.is_empty())
   spaced = " {words.join(" ")} "
-  text.contains("?")
+  marks.any(mark => text.contains(mark))
     or offers_another_date(words)
     or (words.any(word => last_words.has(word)) and padded.any(phrase => spaced.contains(phrase)))
 }
@@ -51,4 +55,5 @@ expect is_in(
 expect is_in(each("in Leeds, or 4 May", "in Leeds or June"))
 expect not is_in(each("at sea", "in Fishguard", "in Most", "in Leeds or York", "in Portland, OR"))
 expect not is_in(each("in or near Leeds", "in Danzig, later Gdańsk", "at home after a fall"))
+expect not is_in(each("in Grand Est.", "in Bucharest.", "in Tallinn (Estonia)"))
 expect phrases.all(phrase => is_in("in Leeds, {phrase}"))
