@@ -162,6 +162,19 @@ test "a child is born in their mother's lifetime, and within a year of their fat
     == expected
 }
 
+test "dates are compared across a person or an event that has none" {
+  (lines, expected) = each(
+    (
+      "parents: a\nperson c\nname: C\nborn: 3 May 1890\nparents: b",
+      "7: c's birth is before the birth of their ancestor a",
+    ),
+    ("parents: a\ndied: 1850", "4: b's death is before the birth of their ancestor a"),
+    ("died: 1850\nmarriage a b", "7: a's partner b can't have been alive when they were"),
+    ("born: 1700\nadoption a by b", "7: a's adopter b can't have been alive when they were"),
+  )
+  expect mistakes_in("person a\nname: A\nborn: 1930\nperson b\nname: B\n{lines}") == [expected]
+}
+
 test "a damaged file is read or refused" (position: u16, new_byte: u8?) {
   var file = copy sample.bytes
   index = Int(position) % file.size
