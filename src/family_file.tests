@@ -1,3 +1,5 @@
+import ./sample_trees { Member, Tangle }
+
 fn mistakes_in(file: [u8]) -> List<Text> {
   _ = read(file, 2027) catch mistakes {
     return mistakes.list.map(mistake => "{mistake.line}: {mistake.message}")
@@ -173,6 +175,55 @@ test "dates are compared across a person or an event that has none" {
     ("born: 1700\nadoption a by b", "7: a's adopter b can't have been alive when they were"),
   )
   expect mistakes_in("person a\nname: A\nborn: 1930\nperson b\nname: B\n{lines}") == [expected]
+}
+
+// Which dates are in the file. Everyone's life overlaps, so without a slip the file can be true.
+data Life { has_birth: Bool, has_death: Bool }
+
+fn is_ancestor(tree: Tree, above: Id, id: Id) -> Bool {
+  tree.parents[id].any(
+    parent => parent.link is :birth and (parent.id == above or is_ancestor(tree, above, parent.id))
+  )
+}
+
+test "a slip of centuries is noticed if any ancestor, partner or adopter shows it" (
+  tangle: Tangle,
+  lives: [Life; 9],
+  couple: (Member, Member),
+  who: Member,
+  has_slip: Bool,
+) {
+  tree = tangle.tree()
+  var file = "", linked = List<(Id, Id)>()
+  for id, life in lives {
+    born = 1900 + id * 5 - if has_slip and id == who { 300 } else { 0 }
+    by_birth = tree.parents[id].filter(parent => parent.link is :birth)
+    file.add("person p{id}\nname: P\nparents: {by_birth.map(parent => "p{parent.id}").join(" ")}\n")
+    if life.has_birth { file.add("born: {born}\n") }
+    if life.has_death { file.add("died: {born + 60}\n") }
+    for parent in tree.parents[id].filter(parent => parent.link is :adoption) {
+      file.add("adoption p{id} by p{parent.id}\n")
+      linked.push((id, parent.id))
+    }
+  }
+
+  if couple.0 != couple.1 {
+    file.add("marriage p{couple.0} p{couple.1}\n")
+    linked.push((couple.0, couple.1))
+  }
+
+  if not has_slip {
+    expect mistakes_in(file).is_empty()
+    return
+  }
+
+  for other, life in lives {
+    is_linked =
+      is_ancestor(tree, other, who) or linked.has((other, who)) or linked.has((who, other))
+    if is_linked and life.has_birth and (lives[who].has_birth or lives[who].has_death) {
+      expect not mistakes_in(file).is_empty()
+    }
+  }
 }
 
 test "a damaged file is read or refused" (position: u16, new_byte: u8?) {
