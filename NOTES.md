@@ -51,8 +51,9 @@
 - No book is written from a file with a mistake. That includes someone who is their own ancestor, a
   date that names a future year, and an event outside a person's lifetime, which is at most 125
   years. A birth or an adoption has to be in the parent's lifetime too, though a birth may be up to
-  a year after the death of a parent who isn't female. Clashing dates are reported once the other
-  mistakes are mended.
+  a year after the death of a parent who isn't female. Nothing in a life can be before the birth of
+  any ancestor, and a couple's lives have to overlap, as do those of a child and their adopter.
+  Clashing dates are reported once the other mistakes are mended.
 - A year has four digits, and can't be part of a name or a place. 3/4/1921 and 1921.. are refused.
   A name can't have a short date either, such as 3/5/90, or the person's own birth date in any form
   that a note would be left out for, such as 19900503.

@@ -2,11 +2,12 @@
 import ./dates { Years }
 import ./family { Event, Family, Person, longest_life_years }
 import ./outline { Mistake }
-import ./tree { Parent }
+import ./tree { Id, Parent }
 
 pub fn mistakes(family: Family, this_year: Int) -> List<Mistake> {
   claim if result.is_empty() { is_possible(family) }
 
+  ancestors = last_born_ancestors(family)
   var found = List<Mistake>()
   for id, person in family.people {
     var report = Report { person, this_year }
@@ -27,10 +28,37 @@ pub fn mistakes(family: Family, this_year: Int) -> List<Mistake> {
       }
     }
 
+    // These would only repeat a clash that has been found.
+    if report.found.is_empty() {
+      if ancestors[id] is some(ancestor) { report.check_ancestor(family.people[ancestor]) }
+      report.check_lives_overlap(family)
+    }
+
     found.append(report.found)
   }
 
   found
+}
+
+// For each person, the ancestor by birth whose date of birth sets the latest limit on their own.
+fn last_born_ancestors(family: Family) -> List<Id?> {
+  var ancestors = List<Id?>.filled(family.people.size, none)
+  for id in family.tree.parents_first {
+    var last: Id? = none
+    for parent in family.tree.parents[id] {
+      if parent.link is :adoption { continue }
+      for candidate in [some(parent.id), ancestors[parent.id]] {
+        above = candidate else continue
+        born = family.people[above].birth.date else continue
+        rival = if last is some(other) { family.people[other].birth.date } else { none }
+        if rival is not some(date) or born.starts_after(date) { last = above }
+      }
+    }
+
+    ancestors[id] = last
+  }
+
+  ancestors
 }
 
 // Nobody dies before they're born, or is born before a birth parent, after their mother's death or
@@ -114,6 +142,43 @@ fn Report.check_adopter(edit self, line: Int, adopter: Person, adoption: Event) 
   if clash(adopter, adoption) is not none {
     @add(line, "adoption isn't in the lifetime of {adopter.key}")
   }
+}
+
+fn Report.check_ancestor(edit self, ancestor: Person) {
+  var events = List<(Int, Text, Event)>()
+  events.push((@person.line, "birth", @person.birth))
+  if @person.death is some(death) { events.push((@person.line, "death", death)) }
+  for adoption in @person.adoptions { events.push((adoption.line, "adoption", adoption.event)) }
+  for link in @person.partnerships { events.push((link.line, "partnership", link.start)) }
+
+  (line, what, _) =
+    events.first_where(((_, _, event)) => is_out_of_order(ancestor.birth, event)) else return
+  @add(line, "{what} is before the birth of their ancestor {ancestor.key}")
+}
+
+// A marriage or an adoption needs both people alive at once, even if it has no date.
+fn Report.check_lives_overlap(edit self, family: Family) {
+  person = @person
+  for link in person.partnerships {
+    // The other way round is found from the partner's own list.
+    partner = family.people[link.partner]
+    if is_gone_before(partner, person) {
+      @add(link.line, "partner {partner.key} can't have been alive when they were")
+    }
+  }
+
+  for adoption in person.adoptions {
+    for id in adoption.parents {
+      adopter = family.people[id]
+      if is_gone_before(adopter, person) or is_gone_before(person, adopter) {
+        @add(adoption.line, "adopter {adopter.key} can't have been alive when they were")
+      }
+    }
+  }
+}
+
+fn is_gone_before(person: Person, other: Person) -> Bool {
+  clash(person, other.birth) is some(:after_death | :after_longest_life)
 }
 
 fn Report.is_future(self, event: Event) -> Bool {

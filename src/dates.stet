@@ -72,6 +72,11 @@ pub fn Date.is_certainly_before(self, other: Date, by_years: Years = 0) -> Bool 
   @latest() is some(end) and other.earliest() is some(start) and end + by_years * 10_000 < start
 }
 
+// Whether the first day that this could be is later than the first that `other` could be.
+pub fn Date.starts_after(self, other: Date) -> Bool {
+  @earliest() is some(start) and (other.earliest() is not some(limit) or limit < start)
+}
+
 // What the date names, without its doubt. That's never to be printed, so package.stet limits who
 // may ask.
 pub fn Date.periods(self) -> List<Period> {
