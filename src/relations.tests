@@ -69,6 +69,16 @@ test "a couple who married again aren't former" {
   expect relation(rows, "me", "al") == "your husband"
 }
 
+test "a husband isn't called a partner, or former, for want of a date" {
+  other = each(
+    "partnership me al",
+    "partnership me al; began: March 1990",
+    "marriage me al; divorced: yes",
+  )
+  expect relation(["Me", "Al m", other, "marriage me al; married: 1990"], "me", "al")
+    == "your husband"
+}
+
 data Couple { first: Member, second: Member, is_married: Bool, has_parted: Bool }
 
 // Everyone with an even number is a woman. A couple who are drawn twice keep their first record.
