@@ -79,6 +79,51 @@ test "a husband isn't called a partner, or former, for want of a date" {
     == "your husband"
 }
 
+type Detail = month | year | no_date
+
+fn Detail.of(self, month: Str, year: Int) -> Text {
+  match self {
+    :month => "{month} {year}"
+    :year => "{year}"
+    :no_date => "yes"
+  }
+}
+
+// A partnership that becomes a marriage isn't recorded as ending.
+type Way = unmarried | married | married_later
+data Spell { way: Way, began: Detail, wed: Detail, ended: Detail }
+
+test "what a couple are called is true, whatever their history and however it's dated" (
+  earlier: List<Spell>,
+  last: Spell,
+  is_together: Bool,
+  is_newest_first: Bool,
+) {
+  spells = copy earlier.first_items(2)
+  var rows = List<Text>()
+  for at, spell in spells + [last] {
+    year = 1950 + at * 10
+    end = if at == spells.size and is_together { "" } else { spell.ended.of("May", year + 5) }
+    if spell.way is not :married {
+      parted = if spell.way is :unmarried { end } else { "" }
+      rows.push("partnership me al; began: {spell.began.of("March", year)}; separated: {parted}")
+    }
+
+    if spell.way is not :unmarried {
+      rows.push("marriage me al; married: {spell.wed.of("June", year)}; divorced: {end}")
+    }
+  }
+
+  if is_newest_first { rows.reverse() }
+  rows.extend(["Me", "Al m"])
+  said = relation(rows.map(row => row[..]), "me", "al") else panic("they're a couple")
+  expect (said == "your husband") == (is_together and last.way is not :unmarried)
+  expect is_together or said.starts_with("your former ")
+  if spells.all(spell => spell.way is :unmarried) and last.way is :unmarried {
+    expect said == if is_together { "your partner" } else { "your former partner" }
+  }
+}
+
 data Couple { first: Member, second: Member, is_married: Bool, has_parted: Bool }
 
 // Everyone with an even number is a woman. A couple who are drawn twice keep their first record.
