@@ -34,6 +34,8 @@
   that. If an adoption makes a closer one, both are given.
 - "Half" is only said when both people have two known parents and share just one.
 - An in-law is described through a relative, as in "the husband of your aunt".
+- A couple who married are called husband or wife, or former, unless they certainly became partners
+  again after their divorce. A record with no end stands unless a later one certainly ended.
 - "About" allows ten years either way, when deciding who may be living and which dates clash.
 - An age at death is "about" unless both days are known. There's none for a date with "before",
   "after" or "between".

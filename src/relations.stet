@@ -1,5 +1,5 @@
 // Says what each person is to the reader, whether by descent or through a partner or a child.
-import ./family { Family, Partnership, Person, Sex }
+import ./family { Event, Family, Partnership, Person, Sex }
 import ./kinship { Kinship }
 import ./terms
 import ./tree { Id }
@@ -62,7 +62,32 @@ fn kin_tie(found: Kinship, sex: Sex, whose: Str) -> Tie? {
 
 // If a couple parted and came together again, their last partnership says what they are now.
 fn latest_partnerships(person: Person) -> Map<Id, Partnership> {
-  Map.of(person.partnerships, partnership => (partnership.partner, partnership))
+  couples = person.partnerships.group_by(link => link.partner)
+  Map.of_pairs(couples.map((partner, links) => (partner, standing(links))))
+}
+
+// A partnership that became a marriage has no end of its own, so it only counts if it's certainly
+// from after the divorce.
+fn standing(links: [Partnership]) -> Partnership {
+  marriages = links.filter(link => link.is_marriage)
+  since = links.filter(link => {
+    not link.is_marriage and marriages.all(past => is_certainly_before(past.end, link.start))
+  })
+
+  latest(if since.is_empty() { marriages } else { since })
+}
+
+// The links are sorted, but with vague dates or none their order is only a guess.
+fn latest(links: [Partnership]) -> Partnership {
+  open = links.last_where(link => {
+    link.end is none and not links.any(other => is_certainly_before(link.start, other.end))
+  })
+
+  open else links.last_where(link => link.end is not none) else panic("the couple have a record")
+}
+
+fn is_certainly_before(first: Event?, second: Event?) -> Bool {
+  first?.date is some(a) and second?.date is some(b) and a.is_certainly_before(b)
 }
 
 fn partner_word(partnership: Partnership, sex: Sex) -> Text {

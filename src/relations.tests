@@ -79,6 +79,17 @@ test "a husband isn't called a partner, or former, for want of a date" {
     == "your husband"
 }
 
+test "a partnership that became a marriage doesn't outlast what came after it" {
+  rows: List<Str> = [
+    "Me",
+    "Al m",
+    "partnership me al",
+    "marriage me al; married: 1950; divorced: 1955",
+    "partnership me al; began: 1960; separated: 1965",
+  ]
+  expect relation(rows, "me", "al") == "your former partner"
+}
+
 type Detail = month | year | no_date
 
 fn Detail.of(self, month: Str, year: Int) -> Text {
