@@ -45,6 +45,26 @@ test "relatives, their partners and their children's other parents are all descr
   expect relation(rows, "me", "stranger") is none
 }
 
+test "a stepbrother and a wife's brother-in-law aren't strangers" {
+  rows: List<Str> = [
+    "Me; parents: dad",
+    "Dad m",
+    "Step f",
+    "marriage dad step",
+    "Bro m; parents: step",
+    "Kid; parents: bro",
+    "Pa m",
+    "Wife f; parents: pa",
+    "marriage me wife",
+    "Sis f; parents: pa",
+    "Hub m",
+    "marriage sis hub",
+  ]
+  expect relation(rows, "me", "bro") == "the son of the wife of your father"
+  expect relation(rows, "me", "hub") == "the husband of your wife's sister"
+  expect relation(rows, "me", "kid") == "a more distant connection of yours"
+}
+
 test "someone with two ties is given both" {
   rows: List<Str> = ["Gran f", "Mum f; parents: gran", "Me; parents: mum", "adoption me by gran"]
   expect relation(rows, "me", "gran") == "your mother by adoption, and your grandmother by birth"
