@@ -252,3 +252,21 @@ test "all that's said of anyone is true, and every relative and their partner is
     expect family.people[id].partnerships.all(link => phrases[link.partner] is not none)
   }
 }
+
+test "someone has no tie only if no chain of parents, children and partners leads to them" (
+  tangle: Tangle,
+  couples: [Couple; 4],
+  reader: Member,
+) {
+  family = family_with(tangle, couples)
+  var linked: List<Id> = [reader]
+  for _ in family.people {
+    for id in 0..family.people.size {
+      is_next =
+        linked.any(other => not (roles(family, id, other) + roles(family, other, id)).is_empty())
+      if is_next { linked.push_unique(id) }
+    }
+  }
+
+  for id, phrase in to_reader(family, reader) { expect (phrase is not none) == linked.has(id) }
+}
