@@ -33,7 +33,9 @@
 - Only the closest relationship by birth is given, and an ancestor or a descendant is always called
   that. If an adoption makes a closer one, both are given.
 - "Half" is only said when both people have two known parents and share just one.
-- An in-law is described through a relative, as in "the husband of your aunt".
+- An in-law is described through a relative, as in "the husband of your aunt". Someone who is
+  further off is "a more distant connection of yours". "No known tie" means that no chain of parents,
+  children and partners leads to them.
 - A couple who married are called husband or wife, or former, unless they certainly became partners
   again after their divorce. A record with no end stands unless a later one certainly ended.
 - "About" allows ten years either way, when deciding who may be living and which dates clash.

@@ -1,4 +1,5 @@
 // Says what each person is to the reader, whether by descent or through a partner or a child.
+import graph
 import ./family { Event, Family, Partnership, Person, Sex }
 import ./kinship { Kinship }
 import ./terms
@@ -21,15 +22,28 @@ pub fn to_reader(family: Family, reader: Id) -> List<Text?> {
   }
 
   // Each pass builds on the ties that were found before it, and never replaces one.
-  fill_gaps(edit ties, List.filled_by(ties.size, id => as_partner(family, ties, id)))
+  fill_by(edit ties, family, as_partner)
   for partner, partnership in partners {
     whose = "your {partner_word(partnership, family.people[partner].sex)}'s"
     fill_gaps(edit ties, kin_ties(family, partner, whose))
   }
 
-  fill_gaps(edit ties, List.filled_by(ties.size, id => as_parent(family, ties, id)))
+  fill_by(edit ties, family, as_parent)
+  fill_by(edit ties, family, as_child)
+  fill_by(edit ties, family, as_partner)
 
-  ties.map(found => found.map(tie => tie.phrase()))
+  // Any longer chain would be too hard to follow in words.
+  var phrases = ties.map(found => found.map(tie => tie.phrase()))
+  for id in graph.reachable([reader], id => next_of_kin(family, id)).keys() {
+    if phrases[id] is none { phrases[id] = "a more distant connection of yours" }
+  }
+
+  phrases
+}
+
+fn next_of_kin(family: Family, id: Id) -> List<Id> {
+  partners = family.people[id].partnerships.map(link => link.partner)
+  family.tree.parents[id].map(parent => parent.id) + family.tree.children[id] + partners
 }
 
 fn Tie.phrase(self) -> Text {
@@ -40,6 +54,13 @@ fn fill_gaps(edit ties: List<Tie?>, take more: List<Tie?>) {
   for id, tie in take more {
     if ties[id] is none { ties[id] = tie }
   }
+}
+
+// A pass over those who have no tie yet.
+fn fill_by(edit ties: List<Tie?>, family: Family, find: fn(Family, [Tie?], Id) -> Tie?) {
+  more =
+    List.filled_by(ties.size, id => if ties[id] is none { find(family, ties, id) } else { none })
+  fill_gaps(edit ties, more)
 }
 
 fn kin_ties(family: Family, center: Id, whose: Str) -> List<Tie?> {
@@ -123,6 +144,18 @@ fn as_parent(family: Family, ties: [Tie?], id: Id) -> Tie? {
 
       by_way_of(ties[child], "{kind}{word}")
     })
+    .min_by(tie => tie.steps)
+}
+
+fn as_child(family: Family, ties: [Tie?], id: Id) -> Tie? {
+  word = terms.child_word(family.people[id].sex)
+  family.tree.parents[id]
+    .filter_map(
+      parent => by_way_of(
+        ties[parent.id],
+        if parent.link is :birth { word } else { "adopted {word}" },
+      )
+    )
     .min_by(tie => tie.steps)
 }
 

@@ -184,7 +184,7 @@ fn family_with(tangle: Tangle, couples: [Couple]) -> Family {
   family_of(rows.map(row => row[..]))
 }
 
-// What `id` is to `other`, as a partner or as a parent.
+// What `id` is to `other`, as a partner, a parent or a child.
 fn roles(family: Family, id: Id, other: Id) -> List<Text> {
   (spouse, parent) = if id % 2 == 0 { ("wife", "mother") } else { ("husband", "father") }
   var found = List<Text>()
@@ -199,6 +199,11 @@ fn roles(family: Family, id: Id, other: Id) -> List<Text> {
     )
   }
 
+  child = if id % 2 == 0 { "daughter" } else { "son" }
+  for link in family.tree.parents[id].filter(link => link.id == other) {
+    found.push(if link.link is :birth { child } else { "adopted {child}" })
+  }
+
   found
 }
 
@@ -206,6 +211,13 @@ fn roles(family: Family, id: Id, other: Id) -> List<Text> {
 fn is_true(phrase: Str, family: Family, reader: Id, id: Id) -> Bool {
   everyone = List.filled_by(family.people.size, other => Id(other))
   if phrase == "you" { return id == reader }
+  if phrase == "a more distant connection of yours" {
+    is_near = not roles(family, id, reader).is_empty()
+    return not is_near
+      and kinship.to_reader(family.tree, reader)[id]
+        == Kinship { by_birth: none, by_adoption: none }
+  }
+
   if phrase.strip_prefix("the ") is some(rest) and rest.cut_text(" of ") is (role, some(whom)) {
     return everyone.any(
       other => roles(family, id, other).has(role) and is_true(whom, family, reader, other)
@@ -262,8 +274,7 @@ test "someone has no tie only if no chain of parents, children and partners lead
   var linked: List<Id> = [reader]
   for _ in family.people {
     for id in 0..family.people.size {
-      is_next =
-        linked.any(other => not (roles(family, id, other) + roles(family, other, id)).is_empty())
+      is_next = linked.any(other => not roles(family, id, other).is_empty())
       if is_next { linked.push_unique(id) }
     }
   }
