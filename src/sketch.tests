@@ -1,4 +1,5 @@
-import ./sample_families { family_of, id_of }
+import ./family_file
+import ./sample_families { family_of, id_of, this_year }
 
 // The first row is the founder.
 fn sketch_of(rows: [Str], key: Str, relation: Text? = "your cousin") -> Text {
@@ -52,4 +53,10 @@ test "a sketch says only what's known" {
     ("note: Al said \"Never!\"", "Al said \"Never!\""),
   )
   expect sketch_of(["Top", "Al; {facts}"], "al") == "Al Lee is your cousin. {expected}"
+}
+
+test "a maiden name doesn't garble a sketch" {
+  family = family_file.read("person a\nname: Ann Lee (née Smith)\ndied: 1990", this_year)
+  expect write(family, Register.new(family.tree, 0), 0, "you").text
+    == "Ann Lee (née Smith) is you. Ann died in 1990."
 }
