@@ -63,6 +63,15 @@ expect listed("Mary") == "Mary"
 expect parse("/Wang/ Mei")?.full() == "Wang Mei"
 expect parse(each("", "//", "Anna /Berg", "a/b/c/d")) is none
 
+test "what follows a surname is printed, and isn't taken for part of the name" {
+  given = each("Ann", "Mary Ann", "Ann (Nancy)")
+  suffix = each("", " Jr.", " III")
+  aside = each("", " (Nan)", " (née Smith)", " [the elder]", " née Smith", " nee van Dam")
+  name = parse("{given} Lee{suffix}{aside}") else panic("it's a name")
+  expect name.full() == "{given} Lee{suffix}{aside}"
+  expect name.familiar() == given and name.surname == "Lee"
+}
+
 test "names sort by surname, whatever their case and accents" {
   in_order = [
     "Zoe Abel", "Ann /de Wit/", "Bo Éloi", "Al Evans", "Zed Lee", "Al /Lee Smith/", "Mary",
