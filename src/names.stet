@@ -6,7 +6,7 @@ pub data Name { before: Text = "", surname: Text = "", after: Text = "" }
 
 const suffixes: List<Text> = ["Jr", "Jr.", "Sr", "Sr.", "II", "III", "IV"]
 
-// The surname is the part between slashes, or else the last of several words.
+// The surname is the part between slashes, or else the last of several words before any aside.
 pub fn parse(text: Str) -> Name? {
   name = match text.split('/').list() {
     [whole] => guess_surname(whole.words().list())
@@ -22,14 +22,25 @@ pub fn parse(text: Str) -> Name? {
 }
 
 fn guess_surname(words: [Str]) -> Name {
-  if words.size < 2 { return Name { before: words.join(" ") } }
-  has_suffix = words.size > 2 and suffixes.any(suffix => suffix == words[words.size - 1])
-  at = words.size - if has_suffix { 2 } else { 1 }
+  size = aside_start(words) else words.size
+  if size < 2 { return Name { before: words.join(" ") } }
+  has_suffix = size > 2 and suffixes.any(suffix => suffix == words[size - 1])
+  at = size - if has_suffix { 2 } else { 1 }
   Name {
     before: words[..at].join(" "),
     surname: words[at].trim_suffix(","),
     after: words[at + 1..].join(" "),
   }
+}
+
+// Where the "(née Smith)" or "née Smith" that ends a name begins.
+fn aside_start(words: [Str]) -> Int? {
+  last = try words.last()
+  if last.ends_with(")") or last.ends_with("]") {
+    return words.find_last_where(word => word.starts_with("(") or word.starts_with("["))
+  }
+
+  words[..words.size - 1].find_where(word => word is "née" | "nee")
 }
 
 fn join_present(parts: [Str], separator: Str) -> Text {
@@ -59,6 +70,7 @@ expect listed("Mary Ann Lee") == "Lee, Mary Ann"
 expect listed("Anna /van der Berg/") == "van der Berg, Anna"
 expect listed("John Smith, Jr.") == "Smith, John, Jr."
 expect listed("Mary Ann //") == "Mary Ann"
+expect listed("Ann (Nancy)") == "Ann (Nancy)"
 expect listed("Mary") == "Mary"
 expect parse("/Wang/ Mei")?.full() == "Wang Mei"
 expect parse(each("", "//", "Anna /Berg", "a/b/c/d")) is none
