@@ -69,6 +69,14 @@ pub fn Date.is_certainly_before(self, other: Date, by_years: Years = 0) -> Bool 
     if a.year + by_years + 20 < b.year { result }
   }
 
+  // A limit counts only on the side that it gives.
+  claim if @form is :exact(a) | :before(a) | :between(_, a)
+      and other.form is :exact(b) | :after(b) | :between(b, _) {
+    (if a.year + by_years < b.year { result }) and (if a.year + by_years > b.year { not result })
+  }
+
+  claim if @form is :after(_) or other.form is :before(_) { not result }
+
   @latest() is some(end) and other.earliest() is some(start) and end + by_years * 10_000 < start
 }
 
