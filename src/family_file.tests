@@ -60,6 +60,7 @@ test "each kind of mistake is reported on its own line" {
     ("person b\nname: B (b. 3/5/90)", "4: a name can't have a date in it"),
     ("person b\nname: B (3 May)", "4: a name can't have a date in it"),
     ("person b\nname: B /C", "4: expected a name such as"),
+    ("person b\nname: B Lee  # check", "4: a comment needs a line of its own"),
     ("sex: boy", "3: expected female, male"),
     ("born: 3/4/1990", "3: can't read \"3/4/1990\""),
     ("born: 1850 at a guess", "3: can't read \"1850 at a guess\". Write an unsure date as"),

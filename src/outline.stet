@@ -80,12 +80,13 @@ fn Outline.add_line(edit self, line: Int, bytes: [u8], note_indent: Int?) -> Int
       fail Refusal { message: "\"title\" is the book's. {advice}" }
     }
 
+    // The field is kept even if it's refused, so that a name isn't also reported as missing.
+    @add_field(Field { line, label, value: given.trim() })
     is_note = label is :note | :private_note
     if not is_note and given.words().any(word => starts_comment(word)) {
       fail Refusal { message: "a comment needs a line of its own" }
     }
 
-    @add_field(Field { line, label, value: given.trim() })
     return if is_note { indent } else { none }
   }
 
