@@ -8,6 +8,20 @@
 - **Is the birth date all that a sharing edition should withhold?** Other facts can give it away,
   so those are withheld too, as listed below. Children stay in order of birth, so that all editions
   have the same numbers, and that does show who is older.
+- **Should a sharing edition have notes at all?** It keeps those of the dead in which no clue to a
+  birth is found. Words alone can still get through, as in "Ann arrived on Christmas Day". The only
+  sure way is to leave out every note, or all but those marked as safe, and lose the stories.
+- **Should a place after a date have to look like a name?** Any words are allowed, apart from a list
+  of doubts, so "3 May 1850 in Leeds, if Bob is right" counts as an exact date. Asking for capitals
+  would stop that, but would also refuse "at home after a fall".
+- **How old can a parent be?** Up to 125 is accepted. So 1890 typed for 1990 passes for a mother
+  with no dated ancestors and a child born in 2014, and she then counts as dead, and has her
+  birthday shared. A limit such as 70 for a mother and 100 for a father would catch most of those.
+- **Are two children who were adopted by one person half-siblings?** They're called that if a birth
+  parent of each is in the file, since each then has two known parents and they share one. The
+  alternative is to go by the adoptive parents alone.
+- **Should a date later this year be refused?** Only a future year is, so a mistyped death next
+  December counts as a death. The alternative is to compare with today.
 - **Can a child be born more than a year after the father's death?** It's possible today, but far
   likelier to be a slip, so it's refused. For a real case, write `died: yes` and put the date in a
   note.
@@ -34,8 +48,8 @@
   that. If an adoption makes a closer one, both are given.
 - "Half" is only said when both people have two known parents and share just one.
 - An in-law is described through a relative, as in "the husband of your aunt". Someone who is
-  further off is "a more distant connection of yours". "No known tie" means that no chain of parents,
-  children and partners leads to them.
+  further off is "a more distant connection of yours". "No known tie" means that no chain of
+  parents, children and partners leads to them.
 - A couple who married are called husband or wife, or former, unless they certainly became partners
   again after their divorce. A record with no end stands unless a later one certainly ended.
 - "About" allows ten years either way, when deciding who may be living and which dates clash.
@@ -58,8 +72,8 @@
   a year after the death of a parent who isn't female. Nothing in a life can be before the birth of
   any ancestor, and a couple's lives have to overlap, as do those of a child and their adopter.
   Clashing dates are reported once the other mistakes are mended.
-- A year has four digits, and can't be part of a name or a place. 3/4/1921 and 1921.. are refused.
-  A name can't have a short date either, such as 3/5/90, or the person's own birth date in any form
+- A year has four digits, and can't be part of a name or a place. 3/4/1921 and 1921.. are refused. A
+  name can't have a short date either, such as 3/5/90, or the person's own birth date in any form
   that a note would be left out for, such as 19900503.
 - Doubt after a date is refused even if it's about the place, since the two can't be told apart.
 - A line that's indented under a note is a mistake if it reads like a record (`person b`) or a field
