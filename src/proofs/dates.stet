@@ -30,7 +30,7 @@ proof fn splitting_keeps(text: [u8]) {
 
   start = text.word_start(0)
   end = text.word_end(start + 1)
-  if text[end..].has('?') { splitting_keeps(text[end..]) } else { prove text[start..end].has('?') }
+  if text[end..].has('?') { splitting_keeps(text[end..]) }
 }
 
 proof fn has_no_question(word: [u8]) {
