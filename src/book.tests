@@ -72,22 +72,23 @@ test "the name list is in order, and says who each person is and where to look" 
     """
 }
 
-// Everyone is named after their position. Those from `first_living` on may be living.
-fn tangled_family(tangle: Tangle, first_living: Int = 9, year: Int = 1950) -> Family {
+// Everyone is named after their position, and is born in the decade after the one before. Those
+// from `first_living` on may be living.
+fn tangled_family(tangle: Tangle, first_living: Int = 9, year: Int = 1923) -> Family {
   tree = tangle.tree()
   var rows = List<Text>()
   for id, parents in tree.parents {
     life = if id < first_living {
-      "{1900 + id}; died: 2020"
+      "{1920 + id * 10}; died: 2020"
     } else {
-      "{id + 1} May {year + id} in Ur{year / 100}"
+      "{id + 1} May {year + id * 10} in Ur{year % 100}"
     }
 
     by_birth = parents.filter(parent => parent.link is :birth).map(parent => "p{parent.id}")
     rows.push("P{id}; born: {life}; parents: {by_birth.join(" ")}")
     for parent in parents.filter(parent => parent.link is :adoption) {
       rows.push(
-        "adoption p{id} by p{parent.id}; adopted: {if id < first_living { 1940 } else { year + 10 }}"
+        "adoption p{id} by p{parent.id}; adopted: {if id < first_living { 2010 } else { year + 81 }}"
       )
     }
   }
@@ -169,8 +170,8 @@ test "a sharing edition reads the same whenever and wherever the living were bor
   first_living: Member,
   reader: Member,
 ) {
-  expect shared_text(tangled_family(tangle, first_living, 1950), reader)
-    == shared_text(tangled_family(tangle, first_living, 2001), reader)
+  expect shared_text(tangled_family(tangle, first_living, 1923), reader)
+    == shared_text(tangled_family(tangle, first_living, 1938), reader)
 }
 
 type Style = in_full | iso | day_first | month_first | birthday | short_year
@@ -189,19 +190,23 @@ fn Birth.written(self, style: Style) -> Text {
   }
 }
 
+fn Birth.of_member(self, id: Int) -> Birth {
+  Birth { ..self, day: @day + id, year: @year + id * 10 }
+}
+
 // Every kind of fact is filled in, and the last person's birth is typed wherever free text can go.
-// The living were born on successive days from `first`, so they're in the same order whatever it
-// is.
+// The living were born ten years and a day apart from `first`, so they're in the same order
+// whatever it is.
 data Gossip { tangle: Tangle, couples: [(Member, Member); 3], first_living: Member, style: Style }
 
 fn Gossip.family(self, first: Birth) -> Family {
-  secret = Birth { ..first, day: first.day + 8 }.written(@style)
+  secret = first.of_member(8).written(@style)
   place = if @style is :in_full | :iso { "in York" } else { "in York ({secret})" }
   var rows: List<Text> = ["title: For P8, born {secret}"]
   for id, parents in @tangle.tree().parents {
-    born = Birth { ..first, day: first.day + id }.written(:in_full)
+    born = first.of_member(id).written(:in_full)
     (life, adopted) = if id < @first_living {
-      ("born: {1900 + id} in Hull; died: 2020 {place}; note: Kept bees.", "1940 {place}")
+      ("born: {1920 + id * 10} in Hull; died: 2020 {place}; note: Kept bees.", "2010 {place}")
     } else {
       last_heard = if id == 8 { "after {born}" } else { "" }
       (
@@ -239,8 +244,8 @@ test "nor do the births of the living show through any other fact, as text or as
   reader: Member,
 ) {
   [one, other] = [
-    Birth { day: 1, month: 5, year: 1950 },
-    Birth { day: 14, month: 11, year: 1993 },
+    Birth { day: 1, month: 5, year: 1923 },
+    Birth { day: 14, month: 11, year: 1937 },
   ].map(first => compose(edition.for_sharing(gossip.family(first), this_year), founder, reader))
     else panic("there are two")
   expect plain_text.render(one) == plain_text.render(other)
@@ -251,7 +256,7 @@ test "nor do the births of the living show through any other fact, as text or as
   // What's harmless is still there.
   expect html.contains("worked as a cook.")
   if founder < gossip.first_living {
-    expect html.contains("born in {1900 + founder} in Hull") and html.contains("Kept bees.")
+    expect html.contains("born in {1920 + founder * 10} in Hull") and html.contains("Kept bees.")
   }
 }
 

@@ -197,11 +197,11 @@ test "a slip of centuries is noticed if any ancestor, partner or adopter shows i
   tree = tangle.tree()
   var file = "", linked = List<(Id, Id)>()
   for id, life in lives {
-    born = 1900 + id * 5 - if has_slip and id == who { 300 } else { 0 }
+    born = 1800 + id * 10 - if has_slip and id == who { 300 } else { 0 }
     by_birth = tree.parents[id].filter(parent => parent.link is :birth)
     file.add("person p{id}\nname: P\nparents: {by_birth.map(parent => "p{parent.id}").join(" ")}\n")
     if life.has_birth { file.add("born: {born}\n") }
-    if life.has_death { file.add("died: {born + 60}\n") }
+    if life.has_death { file.add("died: {born + 90}\n") }
     for parent in tree.parents[id].filter(parent => parent.link is :adoption) {
       file.add("adoption p{id} by p{parent.id}\n")
       linked.push((id, parent.id))
