@@ -135,3 +135,49 @@ test "a sharing edition whose file is named after an ID with a date comes with a
       == ["familybook: rename lucy2014.shared.txt before you share it, if that's a date of birth"]
   })
 }
+
+test "a parent who is too old or too young makes no book" with scenarios {
+  with_tool(() => {
+    (sex, parent, child, gap) = each(
+      ("female", "3 May 1890", "2014", "over 70"),
+      ("female", "3 May 1800", "4 May 1870", "over 70"),
+      ("male", "3 May 1850", "2 May 1860", "under 10"),
+      ("female", "1990", "1993", "under 10"),
+    )
+    pat = "person pat\nname: Pat Lee\nsex: {sex}\nborn: {parent}"
+    write_file("f", "{pat}\nperson amy\nname: Amy Lee\nparents: pat\nborn: {child}")
+    expect run_command("book f --for amy {each("", "--share")}") == CommandResult {
+      exit_code: 1,
+      stderr: "f:5: amy's birth is {gap} years after that of their parent pat\n",
+    }
+  })
+}
+
+test "a father of 100, a mother of 70 and one who may be 10 make a book" with scenarios {
+  with_tool(() => {
+    write_file(
+      "f",
+      """
+        person tom
+          name: Tom Lee
+          sex: male
+          born: 3 May 1770
+        person sue
+          name: Sue Roe
+          sex: female
+          born: 3 May 1800
+        person amy
+          name: Amy Lee
+          sex: female
+          parents: tom and sue
+          born: 3 May 1870
+        person bob
+          name: Bob Lee
+          parents: amy
+          born: about 1872
+        """,
+    )
+    expect prose("book f --for bob --from tom")
+      .contains("Amy Lee is your mother. She was born on 3 May 1870, the daughter of Tom Lee")
+  })
+}
