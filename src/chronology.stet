@@ -61,8 +61,8 @@ fn last_born_ancestors(family: Family) -> List<Id?> {
   ancestors
 }
 
-// Nobody dies before they're born, or is born before a birth parent, after their mother's death or
-// over a year after their father's.
+// Nobody dies before they're born, or is born to a parent who is too young or too old, after their
+// mother's death or over a year after their father's.
 pub spec fn is_possible(family: Family) -> Bool {
   every id in 0..family.people.size { is_possible_life(family, id) }
 }
@@ -86,7 +86,13 @@ spec fn is_possible_birth(family: Family, child: Person, link: Parent) -> Bool {
   if link.link is :adoption { return true }
   born = child.birth.date else return true
   parent = family.people.get(link.id) else return false
-  if parent.birth.date is some(own) and born.is_certainly_before(own) { return false }
+  if parent.birth.date is some(own)
+      and (born.is_certainly_before(own, -10)
+        or own.is_certainly_before(born, 100)
+        or (parent.sex is :female and own.is_certainly_before(born, 70))) {
+    return false
+  }
+
   died = parent.death?.date else return true
   not died.is_certainly_before(born, 1)
     and not (parent.sex is :female and died.is_certainly_before(born))

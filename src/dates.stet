@@ -25,7 +25,7 @@ pub type Date { form: Form }
 // A day written as the number YYYYMMDD, which is only good for comparing.
 pub type Stamp = Int
 
-pub type Years = Int where 0 <= it <= 9999
+pub type Years = Int where -9999 <= it <= 9999
 
 fn Period.first(self) -> Stamp { @year * 10_000 + max(@month, 1) * 100 + max(@day, 1) }
 
@@ -53,7 +53,8 @@ fn Date.latest(self) -> Stamp? {
   }
 }
 
-// Whether this is more than `by_years` before `other`, whichever days the two really are.
+// Whether this is more than `by_years` before `other`, whichever days the two really are. With
+// -10, that's whether it's less than ten years after `other`.
 pub fn Date.is_certainly_before(self, other: Date, by_years: Years = 0) -> Bool {
   // For exact dates it goes by the calendar, and "about" is ten years either way.
   claim if @form is :exact(a) and other.form is :exact(b) {

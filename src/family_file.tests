@@ -165,6 +165,47 @@ test "a child is born in their mother's lifetime, and within a year of their fat
     == expected
 }
 
+type Doubt = exact | about | before | after | between
+
+// A date in May as it's typed, and how many years earlier and later it may really be.
+fn Doubt.of(self, day: Int, year: Int) -> (Text, Int, Int) {
+  date = "{day} May {year}"
+  match self {
+    :exact => (date, 0, 0)
+    :about => ("about {date}", 10, 10)
+    :before => ("before {date}", 999, 0)
+    :after => ("after {date}", 0, 999)
+    :between => ("between {date} and {day} May {year + 3}", 0, 3)
+  }
+}
+
+test "a birth is refused just if its parent can't have been from 10 to 100, or 70 for a mother" {
+  (sex, oldest) = each(("female", 70), ("male", 100), ("", 100))
+  (own, own_earlier, own_later) = each(Doubt.all).of(3, 1800)
+  (doubt, day) = (each(Doubt.all), each(2, 3, 4))
+  for years in [-30, 0, 40, 126]
+      + [10, oldest].flat_map(age => [0, 3, 10, 13, 20].flat_map(slack => [
+        age - slack,
+        age + slack,
+      ])) {
+    (born, earlier, later) = doubt.of(day, 1800 + years)
+
+    // The least and the most that the parent's age can be, in years and days.
+    least = (years - earlier - own_later, day - 3)
+    most = (years + later + own_earlier, day - 3)
+    found = mistakes_in(
+      "person c\nname: C\nborn: {born}\nparents: o p\nperson o\nname: O\nperson p\nname: P\nsex: {sex}\nborn: {own}"
+    )
+    expect found.size == if most < (10, 0) or least > (oldest, 0) { 1 } else { 0 }
+    expect found.all(text => text.starts_with("1: c's birth is ") and text.ends_with(" parent p"))
+  }
+}
+
+test "an adopter may be any age" {
+  adopter = "person a\nname: A\nsex: female\nborn: {each(1830, 1949, 1955)}"
+  expect mistakes_in("{adopter}\nperson b\nname: B\nborn: 1950\nadoption b by a").is_empty()
+}
+
 test "dates are compared across a person or an event that has none" {
   (lines, expected) = each(
     (
