@@ -14,9 +14,6 @@
 - **Should a place after a date have to look like a name?** Any words are allowed, apart from a list
   of doubts, so "3 May 1850 in Leeds, if Bob is right" counts as an exact date. Asking for capitals
   would stop that, but would also refuse "at home after a fall".
-- **How old can a parent be?** Up to 125 is accepted. So 1890 typed for 1990 passes for a mother
-  with no dated ancestors and a child born in 2014, and she then counts as dead, and has her
-  birthday shared. A limit such as 70 for a mother and 100 for a father would catch most of those.
 - **Are two children who were adopted by one person half-siblings?** They're called that if a birth
   parent of each is in the file, since each then has two known parents and they share one. The
   alternative is to go by the adoptive parents alone.
@@ -36,6 +33,7 @@
 4. What the book calls a relative is what they really are to the reader.
 5. A mistake in my file is pointed out by its line, and never quietly turned into a wrong book.
 6. My research file is never overwritten.
+7. A file in which a parent is certainly too old or too young never makes a book.
 
 ## Other rules
 - Adopted children are descendants, and are marked as adopted.
@@ -72,6 +70,9 @@
   a year after the death of a parent who isn't female. Nothing in a life can be before the birth of
   any ancestor, and a couple's lives have to overlap, as do those of a child and their adopter.
   Clashing dates are reported once the other mistakes are mended.
+- A birth is a mistake if it's certainly less than 10 years after a birth parent's, or more than 70
+  after a female one's, or more than 100 after any other's. Just the two dates of birth are
+  compared. It's reported by the child's line, and names the parent. Adopters have no such limits.
 - A year has four digits, and can't be part of a name or a place. 3/4/1921 and 1921.. are refused. A
   name can't have a short date either, such as 3/5/90, or the person's own birth date in any form
   that a note would be left out for, such as 19900503.

@@ -4,6 +4,11 @@ import ./family { Event, Family, Person, longest_life_years }
 import ./outline { Mistake }
 import ./tree { Id, Parent }
 
+// A birth parent's age. Adopters have no such limits.
+const youngest_parent_years = 10
+const oldest_mother_years = 70
+const oldest_parent_years = 100
+
 pub fn mistakes(family: Family, this_year: Int) -> List<Mistake> {
   claim if result.is_empty() { is_possible(family) }
 
@@ -134,11 +139,14 @@ fn Report.check_event(edit self, line: Int, what: Str, event: Event) {
 fn Report.check_birth_parent(edit self, parent: Person) {
   // A father may die before his child is born.
   grace_years: Years = if parent.sex is :female { 0 } else { 1 }
-  found = clash(parent, @person.birth, grace_years) else return
-  when = match found {
-    :before_birth => "before that"
-    :after_death => "after the death"
-    :after_longest_life => "over {longest_life_years} years after that"
+  oldest: Years = if parent.sex is :female { oldest_mother_years } else { oldest_parent_years }
+  when = match clash(parent, @person.birth, grace_years) {
+    some(:before_birth) => "before that"
+    some(:after_death) => "after the death"
+    _ if is_out_of_order(@person.birth, parent.birth, oldest) => "over {oldest} years after that"
+    _ if is_out_of_order(parent.birth, @person.birth, -youngest_parent_years) =>
+      "under {youngest_parent_years} years after that"
+    else => return
   }
 
   @add(@person.line, "birth is {when} of their parent {parent.key}")

@@ -154,7 +154,7 @@ test "a child is born in their mother's lifetime, and within a year of their fat
     ("sex: f\ndied: 3 May 1650", "4 May 1650", [after_death]),
     ("sex: f\ndied: before 1650", "about 1661", [after_death]),
     ("sex: m\ndied: 3 May 1650", "4 May 1651", [after_death]),
-    ("born: 1620", "1790", ["1: c's birth is over 125 years after that of their parent p"]),
+    ("born: 1620", "1790", ["1: c's birth is over 100 years after that of their parent p"]),
     ("sex: f\ndied: 3 May 1650", "3 May 1650", []),
     ("sex: f\ndied: about 1650", "1660", []),
     ("sex: f\ndied: after 1650", "1690", []),
