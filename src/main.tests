@@ -136,6 +136,65 @@ test "a sharing edition whose file is named after an ID with a date comes with a
   })
 }
 
+fn left_out(lines: [Int]) -> Text {
+  lines
+    .map(line => "f:{line}: left out, as it might date the birth of someone who may be living\n")
+    .join("")
+}
+
+test "--share reports a dead man's birthplace or date of death that it leaves out" with scenarios {
+  with_tool(() => {
+    ann = "person ann\nname: Ann Lee\nparents: al\nborn: 2 January 1970"
+    (facts, kept, line) = each(
+      ("born: 3 May 1930 in Twin Falls\ndied: 2000", "born on 3 May 1930. Al died in 2000,", 4),
+      (
+        "born: 3 May 1930 in Leeds\ndied: 3 December 1970 in York\n{ann}",
+        "born on 3 May 1930 in Leeds. Al died in York.",
+        5,
+      ),
+    )
+    write_file("f", "person al\nname: Al Lee\nsex: male\n{facts}")
+    expect prose("book f --for al --share").contains(kept)
+    expect run_command("book f --for al --share").stderr == left_out([line])
+  })
+}
+
+test "each line that's left out is reported once, in order, by book and by books" with scenarios {
+  with_tool(() => {
+    write_file(
+      "f",
+      """
+        marriage al bo
+          divorced: 1965 in Twin Falls
+          married: 1960 in Twin Falls
+        person al
+          name: Al Lee
+          died: 1970 in Twin Falls
+          note: Had twins.
+          born: 1930 in Twin Falls
+        person bo
+          name: Bo Lee
+          born: 1935 in Twin Falls
+          private note: Had twins.
+        person cy
+          name: Cy Lee
+          born: 1970
+          parents: al
+        person di
+          name: Di Lee
+          parents: cy
+        person ed
+          name: Ed Lee
+        adoption ed by cy
+          adopted: 2000 in Twin Falls
+        """,
+    )
+    command = each("book f --for di", "books f --grandchildren-of al --into out")
+    expect run_command("{command} --share").stderr == left_out([2, 3, 6, 7, 8])
+    expect run_command(command).stderr == ""
+  })
+}
+
 test "a parent who is too old or too young makes no book" with scenarios {
   with_tool(() => {
     (sex, parent, child, gap) = each(
