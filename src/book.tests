@@ -1,5 +1,6 @@
 import time
 import ./dates
+import ./family_file
 import ./plain_text
 import ./sample_families { family_of, id_of, this_year }
 import ./sample_trees { Member, Tangle }
@@ -278,6 +279,81 @@ test "a recent birth that's told of in free text isn't shared, whatever the file
     "Al",
   ])
   expect not shared_text(family, 1).lower_ascii().contains("zed")
+}
+
+type Wording = blank | harmless | speaks_of_birth | has_birthday
+data Fact { has_date: Bool, is_late: Bool, wording: Wording }
+data Life { is_dead: Bool, birth: Fact, death: Fact, job: Fact, note: Fact }
+
+// `printed` has the words that the line puts in a book, which no other line does.
+data Line { text: Text, printed: List<Text> = [], is_owed_report: Bool = false }
+
+// The line's own number is its day, and is in its place's name.
+fn add_fact(
+  edit lines: List<Line>,
+  label: Str,
+  fact: Fact,
+  months: (Str, Str),
+  is_owed_report: Bool,
+) {
+  number = lines.size + 1
+  var printed = List<Text>()
+  if fact.has_date {
+    printed.push("on {number % 28 + 1} {if fact.is_late { months.1 } else { months.0 }}")
+  }
+
+  match fact.wording {
+    :blank => {}
+    :harmless => printed.push("in Ur{number}x")
+    :speaks_of_birth => printed.push("in Ur{number}x Twin Falls")
+    :has_birthday => printed.push("in Ur{number}x by 3 May Street")
+  }
+
+  lines.push(Line { text: "{label}: {printed.join(" ")}", printed, is_owed_report })
+}
+
+test "a line is reported just if the page lacks some of it, apart from the lives of the living" (
+  lives: [Life; 3],
+  links: [Fact; 5],
+) {
+  var lines: List<Line> = [Line { text: "marriage p0 p1" }]
+  add_fact(edit lines, "divorced", links[0], ("April 1975", "April 1990"), true)
+  add_fact(edit lines, "married", links[1], ("March 1970", "March 1974"), true)
+  for id, life in lives {
+    parents = if id == 2 { "p0" } else { "" }
+    for text in ["person p{id}", "name: P{id}", "parents: {parents}"] { lines.push(Line { text }) }
+    births: (Str, Str) = if id == 2 {
+      ("January 1985", "January 1990")
+    } else {
+      ("June 1940", "June 1950")
+    }
+
+    add_fact(edit lines, "born", life.birth, births, life.is_dead)
+    add_fact(edit lines, "note", Fact { ..life.note, has_date: false }, births, true)
+    add_fact(edit lines, "occupation", Fact { ..life.job, has_date: false }, births, true)
+    if life.is_dead {
+      death = Fact { ..life.death, has_date: life.death.has_date or life.death.wording is :blank }
+      add_fact(edit lines, "died", death, ("December 1990", "December 2001"), true)
+    }
+  }
+
+  lines.push(Line { text: "adoption p2 by p1" })
+  add_fact(edit lines, "adopted", links[2], ("February 1990", "July 1990"), lives[2].is_dead)
+  lines.push(Line { text: "partnership p0 p1" })
+  add_fact(edit lines, "began", links[3], ("August 1965", "August 1966"), true)
+  add_fact(edit lines, "separated", links[4], ("October 1967", "October 1968"), true)
+
+  ann = "person ann\nname: Ann\nborn: 3 May 1990\nparents: p0 p1"
+  family = family_file.read("{lines.map(line => line.text).join("\n")}\n{ann}", this_year)
+  page = shared_text(family, 0).words().list().join(" ")
+  var lost = List<Int>()
+  for at, line in lines {
+    if line.is_owed_report and not line.printed.all(words => page.contains(words)) {
+      lost.push(at + 1)
+    }
+  }
+
+  expect edition.for_sharing(family, this_year).lines_left_out(family) == lost
 }
 
 test "an approximate year is never printed without its doubt" {
