@@ -34,6 +34,8 @@
 5. A mistake in my file is pointed out by its line, and never quietly turned into a wrong book.
 6. My research file is never overwritten.
 7. A file in which a parent is certainly too old or too young never makes a book.
+8. A sharing edition tells me of every fact about the dead that it leaves out, apart from private
+   notes.
 
 ## Other rules
 - Adopted children are descendants, and are marked as adopted.
@@ -58,12 +60,15 @@
 - It leaves out the title, or anyone's note or occupation, if it has the birth year of someone who
   may be living, in full or as in '90 and 3/5/90, or their birthday without a year, as in "3 May".
   It also does so if the text speaks of a birth ("born", "birthday", "twin" and the like), unless
-  it gives a year, and all its dates are in full and over 125 years ago. Each one that's left out is
-  reported by its line, unless it was marked private. A place is left out by the same rules, with
-  the event's date as its year, and isn't reported.
+  it gives a year, and all its dates are in full and over 125 years ago. A place is left out by the
+  same rules, with the event's date as its year.
 - It withholds a date of birth, death or adoption that names the birth year of a child, brother or
   sister who may be living, even with "about" or "after", and even if they're so by adoption. It
   may be a twin's, or that of a death from childbirth.
+- What it leaves out is reported by the line that has the fact, once, and in order of line. That
+  covers the title, notes, occupations, the places of anyone's marriage or partnership, and the date
+  or place in a `born:`, `died:` or `adopted:` of someone known to be dead. Private notes aren't
+  reported, and nor are those three lines of anyone who may be living.
 - No book is written from a file with a mistake. That includes someone who is their own ancestor, a
   date that names a future year, and an event outside a person's lifetime, which is at most 125
   years. A birth or an adoption has to be in the parent's lifetime too, though a birth may be up to

@@ -353,7 +353,7 @@ test "a line is reported just if the page lacks some of it, apart from the lives
     }
   }
 
-  expect edition.for_sharing(family, this_year).lines_left_out(family) == lost
+  expect edition.for_sharing(family, this_year).lines_left_out(family, this_year) == lost
 }
 
 test "an approximate year is never printed without its doubt" {

@@ -218,7 +218,7 @@ fn mentions_any(text: Str, secret: Set<Clue>) -> Bool {
 
 fn without(event: Event, secret: Set<Clue>, since: Int, giveaways: [Date]) -> Event {
   date: Date? = if event.date is some(own) and giveaways.has(own) { none } else { event.date }
-  place = event.place else return Event { date }
+  place = event.place else return Event { ..event, date }
 
   // A place can't have a year, so the event's date says whether "in childbirth" was long ago.
   is_withheld = if event.date?.is_certainly_before_year(since) == true {
@@ -227,7 +227,7 @@ fn without(event: Event, secret: Set<Clue>, since: Int, giveaways: [Date]) -> Ev
     is_telling(place, secret, since)
   }
 
-  if is_withheld { Event { date } } else { Event { date, place } }
+  if is_withheld { Event { ..event, date, place: none } } else { Event { ..event, date } }
 }
 
 // The births of everyone who may be living.
@@ -309,18 +309,39 @@ spec fn Secrets.are_kept_by(self, shared: Person, tree: Tree, id: Id) -> Bool {
   }
 }
 
-// The lines of the title and the notes that were left out, other than those that were marked
-// private.
-pub fn Edition.lines_left_out(self, whole: Family) -> List<Int> {
+// The lines that lost something, once each and in order. Private notes aren't among them, and nor
+// are the births, deaths and adoptions of those who may be living.
+pub fn Edition.lines_left_out(self, whole: Family, this_year: Int) -> List<Int> {
   var lines = List<Int>()
   if whole.title is some(title) and @family.title is none { lines.push(title.line) }
   for id, person in whole.people {
-    shared = @family.people[id]
-    kept = Set.of((shared.occupations + shared.notes).map(note => note.line))
-    for note in person.occupations + person.notes {
-      if not note.is_private and not kept.has(note.line) { lines.push(note.line) }
-    }
+    lines.append(lines_lost(person, @family.people[id], this_year))
   }
 
-  lines.sorted()
+  // Both partners have a marriage's lines.
+  Set.of(lines).keys().sorted()
+}
+
+fn lines_lost(known: Person, shared: Person, this_year: Int) -> List<Int> {
+  kept = Set.of((shared.occupations + shared.notes).map(note => note.line))
+  var lines = (known.occupations + known.notes)
+    .filter(note => not note.is_private and not kept.has(note.line))
+    .map(note => note.line)
+  for at, partnership in known.partnerships {
+    add_if_cut(edit lines, partnership.start, shared.partnerships[at].start)
+    add_if_cut(edit lines, partnership.end, shared.partnerships[at].end)
+  }
+
+  if may_be_living(known, this_year) { return lines }
+  add_if_cut(edit lines, known.birth, shared.birth)
+  add_if_cut(edit lines, known.death, shared.death)
+  for at, adoption in known.adoptions {
+    add_if_cut(edit lines, adoption.event, shared.adoptions[at].event)
+  }
+
+  lines
+}
+
+fn add_if_cut(edit lines: List<Int>, known: Event?, shared: Event?) {
+  if known is some(event) and shared != known { lines.push(event.line) }
 }

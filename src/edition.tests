@@ -1,7 +1,19 @@
 import ./sample_families { family_of, this_year }
 
+// Events lose their lines here, so that a test can compare just what they say.
 fn shared_people(rows: [Str]) -> List<Person> {
-  for_sharing(family_of(rows), this_year).family.people
+  var people = copy for_sharing(family_of(rows), this_year).family.people
+  for edit person in people {
+    person.birth.line = 0
+    if edit person.death is some(death) { death.line = 0 }
+    for edit adoption in person.adoptions { adoption.event.line = 0 }
+    for edit partnership in person.partnerships {
+      partnership.start.line = 0
+      if edit partnership.end is some(end) { end.line = 0 }
+    }
+  }
+
+  people
 }
 
 test "a birth date is withheld unless the person is known to be dead" {
@@ -81,7 +93,7 @@ test "nor does a note, an occupation or an adoption" {
   expect gran.notes.map(note => note.text) == ["Retired in 1985."]
   expect ann.notes.is_empty() and ann.occupations.map(note => note.text) == ["cook"]
   expect ann.adoptions[0].event == Event {}
-  expect shared.lines_left_out(whole) == [4, 10, 11]
+  expect shared.lines_left_out(whole, this_year) == [4, 10, 11]
 }
 
 test "nor does a note that has the date in short" {

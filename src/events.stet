@@ -5,7 +5,9 @@ import ./family { Event }
 
 // Reads a date, a place or both, as in "about 1850 in Leeds". "yes" and "unknown" give neither.
 pub fn parse(text: Str) -> Event? {
-  claim if result is some(Event { date: some(_), place: some(place) }) { not doubts.is_in(place) }
+  claim if result is some(Event { date: some(_), place: some(place), .. }) {
+    not doubts.is_in(place)
+  }
 
   event = try split(text)
 

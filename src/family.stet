@@ -9,8 +9,9 @@ pub const longest_life_years = 125
 
 pub type Sex = female | male | unstated
 
-// A place keeps its preposition, as in "in Leeds" or "at sea".
-pub data Event { date: Date? = none, place: Text? = none }
+// A place keeps its preposition, as in "in Leeds" or "at sea". The line is that of the event's own
+// field, such as "born:", or 0 if there's none.
+pub data Event { line: Int = 0, date: Date? = none, place: Text? = none }
 
 pub data Adoption { line: Int, parents: List<Id>, event: Event }
 

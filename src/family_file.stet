@@ -171,7 +171,7 @@ fn Loader.event(edit self, record: Record, label: Label) -> Event? {
     @report(field.line, "can't read \"{field.value}\". {advice}")
   }
 
-  event
+  Event { ..try event, line: field.line }
 }
 
 // "died: unknown" may be about when or about whether. If it's taken as saying nothing, the book is

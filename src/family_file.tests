@@ -43,7 +43,9 @@ test "people are linked wherever they are in the file, with undated children las
   expect family.people[0].adoptions[0].event.place == "in York"
 
   di = family.people[2]
-  expect di.sex is :female and di.birth.date == dates.parse("about 1876") and di.death == Event {}
+  expect di.sex is :female
+    and di.birth.date == dates.parse("about 1876")
+    and di.death == Event { line: 13 }
   expect di.notes == [Note { line: 16, text: "Snored.", is_private: true }]
   expect family.people[4].partnerships
     is [Partnership { partner: 3, is_marriage: true, end: some(_), .. }]

@@ -72,7 +72,7 @@ fn load_edition(file: cli.File, options: Options) -> Edition {
 
   if not options.share { return edition.for_family(whole) }
   shared = edition.for_sharing(whole, this_year)
-  for line in shared.lines_left_out(whole) {
+  for line in shared.lines_left_out(whole, this_year) {
     io.print_error(
       "{file.text()}:{line}: left out, as it might date the birth of someone who may be living"
     )
