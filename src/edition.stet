@@ -312,9 +312,22 @@ spec fn Secrets.are_kept_by(self, shared: Person, tree: Tree, id: Id) -> Bool {
 // The lines that lost something, once each and in order. Private notes aren't among them, and nor
 // are the births, deaths and adoptions of those who may be living.
 pub fn Edition.lines_left_out(self, whole: Family, this_year: Int) -> List<Int> {
+  claim every id in 0..whole.people.size {
+    if is_known_dead(whole.people[id], this_year) {
+      id < @family.people.size and is_kept_or_listed(whole.people[id], @family.people[id], result)
+    }
+  }
+
   var lines = List<Int>()
   if whole.title is some(title) and @family.title is none { lines.push(title.line) }
   for id, person in whole.people {
+    invariant every done in 0..id {
+      if is_known_dead(whole.people[done], this_year) {
+        done < @family.people.size
+          and is_kept_or_listed(whole.people[done], @family.people[done], lines)
+      }
+    }
+
     lines.append(lines_lost(person, @family.people[id], this_year))
   }
 
@@ -322,26 +335,48 @@ pub fn Edition.lines_left_out(self, whole: Family, this_year: Int) -> List<Int> 
   Set.of(lines).keys().sorted()
 }
 
-fn lines_lost(known: Person, shared: Person, this_year: Int) -> List<Int> {
-  kept = Set.of((shared.occupations + shared.notes).map(note => note.line))
-  var lines = (known.occupations + known.notes)
-    .filter(note => not note.is_private and not kept.has(note.line))
-    .map(note => note.line)
-  for at, partnership in known.partnerships {
-    add_if_cut(edit lines, partnership.start, shared.partnerships[at].start)
-    add_if_cut(edit lines, partnership.end, shared.partnerships[at].end)
-  }
-
-  if may_be_living(known, this_year) { return lines }
-  add_if_cut(edit lines, known.birth, shared.birth)
-  add_if_cut(edit lines, known.death, shared.death)
-  for at, adoption in known.adoptions {
-    add_if_cut(edit lines, adoption.event, shared.adoptions[at].event)
-  }
-
-  lines
+// Each fact of a life, other than a private note, is shared whole or has its line in `lines`.
+spec fn is_kept_or_listed(known: Person, shared: Person, lines: [Int]) -> Bool {
+  (every event: Event {
+    if has_event(known, event) { has_event(shared, event) or lines.has(event.line) }
+  })
+    and every note in known.occupations + known.notes {
+      note.is_private or (shared.occupations + shared.notes).has(note) or lines.has(note.line)
+    }
 }
 
-fn add_if_cut(edit lines: List<Int>, known: Event?, shared: Event?) {
-  if known is some(event) and shared != known { lines.push(event.line) }
+spec fn has_event(person: Person, event: Event) -> Bool {
+  person.birth == event
+    or person.death == event
+    or (any adoption in person.adoptions { adoption.event == event })
+    or any link in person.partnerships { link.start == event or link.end == event }
+}
+
+fn lines_lost(known: Person, shared: Person, this_year: Int) -> List<Int> {
+  claim if is_known_dead(known, this_year) { is_kept_or_listed(known, shared, result) }
+
+  kept_notes = Set.of(shared.occupations + shared.notes)
+  kept_events = Set.of(all_events(shared))
+  notes = (known.occupations + known.notes).filter(note => not note.is_private)
+  events = if may_be_living(known, this_year) {
+    partnership_events(known)
+  } else {
+    all_events(known)
+  }
+
+  notes.filter(note => not kept_notes.has(note)).map(note => note.line)
+    + events.filter(event => not kept_events.has(event)).map(event => event.line)
+}
+
+fn all_events(person: Person) -> List<Event> {
+  claim every event: Event { result.has(event) == has_event(person, event) }
+
+  var events = partnership_events(person) + person.adoptions.map(adoption => adoption.event)
+  events.push(person.birth)
+  if person.death is some(death) { events.push(death) }
+  events
+}
+
+fn partnership_events(person: Person) -> List<Event> {
+  person.partnerships.map(link => link.start) + person.partnerships.filter_map(link => link.end)
 }
