@@ -79,6 +79,29 @@ test "someone with two ties is given both" {
   ) == "your husband, and your first cousin"
 }
 
+test "two children who were adopted by one person aren't half-siblings" {
+  rows: List<Str> = [
+    "Al m",
+    "Xi",
+    "Yo",
+    "Kim f; parents: xi",
+    "Jo m; parents: yo",
+    "adoption kim by al",
+    "adoption jo by al",
+    "Kit; parents: kim",
+    "Joy f; parents: jo",
+  ]
+  expect relation(rows, "kim", "jo") == "your brother by adoption"
+  expect relation(rows, "kim", "yo") == "the birth parent of your brother by adoption"
+  expect relation(rows, "kim", "joy") == "your niece by adoption"
+  expect relation(rows, "kit", "jo") == "your uncle by adoption"
+  expect relation(rows, "kit", "joy") == "your first cousin by adoption"
+
+  // Their adopters differ if Kim's birth parent adopted her too, as in a step-parent's adoption.
+  rows_with_xi = rows + ["adoption kim by xi"]
+  expect relation(rows_with_xi, "kim", "jo") == "your half-brother by adoption"
+}
+
 test "a couple who married again aren't former" {
   rows: List<Str> = [
     "Me",
