@@ -39,7 +39,13 @@ fn lines_up(tree: Tree, person: Id, with_adoptions: Bool) -> List<List<Id>> {
   lines
 }
 
-fn every_relationship(tree: Tree, reader: Id, person: Id, with_adoptions: Bool) -> List<Kin> {
+fn adopters_of(adoptions: [(Id, Id)], person: Id) -> Set<Id> {
+  Set.of(adoptions.filter(((child, _)) => child == person).map(((_, parent)) => parent))
+}
+
+// With no `adoptions`, it goes by birth alone.
+fn every_relationship(tree: Tree, reader: Id, person: Id, adoptions: [(Id, Id)]) -> List<Kin> {
+  with_adoptions = not adoptions.is_empty()
   var all = List<Kin>()
   their_lines = lines_up(tree, person, with_adoptions)
   for mine in lines_up(tree, reader, with_adoptions) {
@@ -47,9 +53,14 @@ fn every_relationship(tree: Tree, reader: Id, person: Id, with_adoptions: Bool) 
       if mine.last() != theirs.last() or mine.count(id => theirs.has(id)) != 1 { continue }
       var is_half = false
       if mine.size > 1 and theirs.size > 1 {
-        a = Set.of(parents_of(tree, mine[mine.size - 2], with_adoptions))
-        b = Set.of(parents_of(tree, theirs[theirs.size - 2], with_adoptions))
-        is_half = a.intersection(b).size == 1 and a.size > 1 and b.size > 1
+        (top, pair) = (mine[mine.size - 1], [mine[mine.size - 2], theirs[theirs.size - 2]])
+        a = Set.of(parents_of(tree, pair[0], with_adoptions))
+        b = Set.of(parents_of(tree, pair[1], with_adoptions))
+        is_by_birth = pair.all(child => parents_of(tree, child, false).has(top))
+        is_half = a.intersection(b).size == 1
+          and a.size > 1
+          and b.size > 1
+          and (is_by_birth or adopters_of(adoptions, pair[0]) != adopters_of(adoptions, pair[1]))
       }
 
       all.push(Kin { up: mine.size - 1, down: theirs.size - 1, is_half })
@@ -65,14 +76,31 @@ fn nearest(all: [Kin]) -> Kin? {
   choices.min_by(kin => (kin.up + kin.down, kin.up, kin.is_half))
 }
 
-test "agrees with trying every pair of lines" (tangle: Tangle, reader: Member) {
-  tree = tangle.tree()
+fn expect_as_model(tree: Tree, adoptions: [(Id, Id)], reader: Id) {
   for person, found in to_reader(tree, reader) {
-    birth_ties = every_relationship(tree, reader, person, false)
+    birth_ties = every_relationship(tree, reader, person, [])
     by_birth = nearest(birth_ties)
     expect found.by_birth == by_birth
 
-    best = nearest(birth_ties + every_relationship(tree, reader, person, true))
+    best = nearest(birth_ties + every_relationship(tree, reader, person, adoptions))
     expect found.by_adoption == if best == by_birth { none } else { best }
+  }
+}
+
+test "agrees with trying every pair of lines" (tangle: Tangle, reader: Member) {
+  expect_as_model(tangle.tree(), tangle.adopted(), reader)
+}
+
+// 3 and 4 have any birth parents and any adopters among 0, 1 and 2, and have a child each.
+test "agrees with it for every way that two people can share parents and adopters" {
+  groups: List<List<Id>> = [[], [0], [1], [2], [0, 1], [2, 0], [1, 2], [2, 1, 0]]
+  births: List<List<Id>> = [[], [], [], groups[each(0..7)], groups[each(0..7)], [3], [4]]
+  for mine in groups {
+    for theirs in groups {
+      adoptions = mine.map(id => (Id(3), id)) + theirs.reversed().map(id => (Id(4), id))
+      for reader in [3, 5] {
+        expect_as_model(tree_of(births, adoptions), adoptions, Id(reader))
+      }
+    }
   }
 }

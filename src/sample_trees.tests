@@ -15,14 +15,16 @@ pub data Tangle { births: [(Member, Member); 9], adoptions: List<(Member, Member
 
 // A parent is only kept if they come before their child, which rules out loops.
 pub fn Tangle.tree(self) -> Tree {
-  var rows = List<List<Id>>(), adoptions = List<(Id, Id)>()
+  var rows = List<List<Id>>()
   for child, (first, second) in @births {
     rows.push([Id(first % (child + 1)), Id(second % (child + 1))].filter(id => id < child))
   }
 
-  for (child, parent) in @adoptions.first_items(3) {
-    if parent < child { adoptions.push((child, parent)) }
-  }
+  tree_of(rows, @adopted())
+}
 
-  tree_of(rows, adoptions)
+pub fn Tangle.adopted(self) -> List<(Id, Id)> {
+  @adoptions.first_items(3)
+    .filter(((child, parent)) => parent < child)
+    .map(((child, parent)) => (Id(child), Id(parent)))
 }
