@@ -14,9 +14,6 @@
 - **Should a place after a date have to look like a name?** Any words are allowed, apart from a list
   of doubts, so "3 May 1850 in Leeds, if Bob is right" counts as an exact date. Asking for capitals
   would stop that, but would also refuse "at home after a fall".
-- **Are two children who were adopted by one person half-siblings?** They're called that if a birth
-  parent of each is in the file, since each then has two known parents and they share one. The
-  alternative is to go by the adoptive parents alone.
 - **Should a date later this year be refused?** Only a future year is, so a mistyped death next
   December counts as a death. The alternative is to compare with today.
 - **Can a child be born more than a year after the father's death?** It's possible today, but far
@@ -46,7 +43,10 @@
 - The name list has everyone that the book names, and nobody else in the file.
 - Only the closest relationship by birth is given, and an ancestor or a descendant is always called
   that. If an adoption makes a closer one, both are given.
-- "Half" is only said when both people have two known parents and share just one.
+- "Half" is only said when both people have two known parents and share just one. Two people who have
+  just the same adopters are never half through them, and nor are those who are related through that
+  pair. A birth parent who's named in an adoption counts as an adopter, but a tie by birth stays
+  half.
 - An in-law is described through a relative, as in "the husband of your aunt". Someone who is
   further off is "a more distant connection of yours". "No known tie" means that no chain of
   parents, children and partners leads to them.

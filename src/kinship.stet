@@ -48,8 +48,11 @@ fn closest(tree: Tree, reader: Id, with_adoptions: Bool) -> List<Kin?> {
       }
 
       if ancestors.get(parent) is some(ancestor) and not ancestor.through.has(person) {
-        is_half = ancestor.up > 0
-          and ancestor.through.all(sibling => are_half_siblings(parents[sibling], parents[person]))
+        is_half = ancestor.up > 0 and ancestor.through.all(sibling => {
+          are_half_siblings(parents[sibling], parents[person])
+            and not are_adopted_alike(tree, sibling, person, parent)
+        })
+
         keep_closer(edit best, Kin { up: ancestor.up, down: 1, is_half })
       }
     }
@@ -73,6 +76,12 @@ fn keep_closer(edit best: Kin?, kin: Kin) {
 // Someone whose second parent isn't known may be a full brother or sister, so isn't called half.
 fn are_half_siblings(parents: [Id], others: [Id]) -> Bool {
   parents.size >= 2 and others.size >= 2 and parents.count(id => others.has(id)) == 1
+}
+
+// Whether the two have just the same adopters, and their tie through `parent` isn't one by birth.
+fn are_adopted_alike(tree: Tree, one: Id, other: Id, parent: Id) -> Bool {
+  (tree.is_adopted_by(one, parent) or tree.is_adopted_by(other, parent))
+    and tree.adopters[one] == tree.adopters[other]
 }
 
 // `through` has the ancestor's children who are on a shortest line down to the reader.

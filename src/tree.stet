@@ -11,6 +11,7 @@ pub type Tree {
   pub readonly parents: List<List<Parent>>,  // Nobody is listed twice as one person's parent.
   pub readonly children: List<List<Id>>,     // By birth or adoption, eldest first.
   pub readonly parents_first: List<Id>,      // Everyone, each after all of their parents.
+  pub readonly adopters: List<Set<Id>>,      // With any birth parent who also adopted them.
 }
   claim agree(@parents, @children)
 
@@ -64,7 +65,11 @@ pub fn Tree.new(given_parents: [List<Parent>], eldest_first: [Id]) -> Tree {
     fail OwnAncestor { people: cycle.nodes.map(node => Id(node)) }
   }
 
-  Tree { parents, children, parents_first: order.map(node => Id(node)) }
+  adopters = given_parents.map(given => {
+    Set.of(given.filter(parent => parent.link is :adoption).map(parent => parent.id))
+  })
+
+  Tree { parents, children, parents_first: order.map(node => Id(node)), adopters }
 }
 
 fn link(
