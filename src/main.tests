@@ -1,5 +1,7 @@
 // These tests run the real main on a simulated machine.
-import server/scenarios { CommandResult, check_all_or_nothing, read_file, run_command, write_file }
+import server/scenarios {
+  CommandResult, check_all_or_nothing, move_clock, read_file, run_command, write_file,
+}
 
 const hartley: [u8] = embed "../examples/hartley.txt"
 
@@ -238,5 +240,18 @@ test "a father of 100, a mother of 70 and one who may be 10 make a book" with sc
     )
     expect prose("book f --for bob --from tom")
       .contains("Amy Lee is your mother. She was born on 3 May 1870, the daughter of Tom Lee")
+  })
+}
+
+fn set_clock(to: Str) {
+  move_clock((time.parse(to) else panic("{to} is a time")) - Clock.now())
+}
+
+test "a death later this year is refused" with scenarios {
+  with_tool(() => {
+    set_clock("2027-01-07T12:00:00Z")
+    write_file("f", "person al\nname: Al Lee\ndied: 3 December 2027")
+    expect run_command("book f --for al")
+      == CommandResult { exit_code: 1, stderr: "f:1: al's death is in the future\n" }
   })
 }
