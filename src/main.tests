@@ -255,3 +255,45 @@ test "a death later this year is refused" with scenarios {
       == CommandResult { exit_code: 1, stderr: "f:1: al's death is in the future\n" }
   })
 }
+
+test "any date is refused just if it names a day, a month or a year that hasn't begun"
+    with scenarios {
+  with_tool(() => {
+    set_clock("2027-06-15T12:00:00Z")
+    field = each(
+      "born",
+      "died",
+      "adoption a by b\nadopted",
+      "marriage a b\nmarried",
+      "marriage a b\ndivorced",
+      "partnership a b\nbegan",
+      "partnership a b\nseparated",
+    )
+    form = each("_", "about _", "before _", "after _", "between 2020 and _", "between _ and 2027")
+    begun = ["31 December 2026", "31 May 2027", "14 June 2027", "15 June 2027", "June 2027", "2027"]
+    to_come = ["16 June 2027", "1 July 2027", "July 2027", "1 January 2028", "2028"]
+    for date in begun[..] + to_come {
+      // A range that runs backward is another mistake.
+      if form.ends_with("2027") and date.ends_with("2028") { continue }
+      write_file("f", "person b\nname: B\nperson a\nname: A\n{field}: {form.replace("_", date)}")
+      result = run_command("book f --for a")
+      expect result.exit_code == if begun.has(date) { 0 } else { 1 }
+      expect result.stderr.ends_with(" is in the future\n") == to_come.has(date)
+    }
+  })
+}
+
+test "today is the day where the computer is" with scenarios {
+  with_tool(() => {
+    (now, setting, today, tomorrow) = each(
+      ("2026-12-31T20:00:00Z", "AEST-10", "1 January 2027", "2 January 2027"),
+      ("2027-01-01T02:00:00Z", "PST8", "31 December 2026", "2027"),
+      ("2027-01-07T23:00:00Z", "Nowhere/Known", "7 January 2027", "8 January 2027"),
+    )
+    set_clock(now)
+    for (born, exit_code) in [(today, 0), (tomorrow, 1)] {
+      write_file("f", "person al\nname: Al Lee\nborn: {born}")
+      expect Int(run_command("TZ={setting} book f --for al").exit_code) == exit_code
+    }
+  })
+}
