@@ -14,8 +14,6 @@
 - **Should a place after a date have to look like a name?** Any words are allowed, apart from a list
   of doubts, so "3 May 1850 in Leeds, if Bob is right" counts as an exact date. Asking for capitals
   would stop that, but would also refuse "at home after a fall".
-- **Should a date later this year be refused?** Only a future year is, so a mistyped death next
-  December counts as a death. The alternative is to compare with today.
 - **Can a child be born more than a year after the father's death?** It's possible today, but far
   likelier to be a slip, so it's refused. For a real case, write `died: yes` and put the date in a
   note.
@@ -69,12 +67,15 @@
   covers the title, notes, occupations, the places of anyone's marriage or partnership, and the date
   or place in a `born:`, `died:` or `adopted:` of someone known to be dead. Private notes aren't
   reported, and nor are those three lines of anyone who may be living.
-- No book is written from a file with a mistake. That includes someone who is their own ancestor, a
-  date that names a future year, and an event outside a person's lifetime, which is at most 125
-  years. A birth or an adoption has to be in the parent's lifetime too, though a birth may be up to
-  a year after the death of a parent who isn't female. Nothing in a life can be before the birth of
-  any ancestor, and a couple's lives have to overlap, as do those of a child and their adopter.
-  Clashing dates are reported once the other mistakes are mended.
+- No book is written from a file with a mistake. That includes someone who is their own ancestor, and
+  an event outside a person's lifetime, which is at most 125 years. A birth or an adoption has to be
+  in the parent's lifetime too, though a birth may be up to a year after the death of a parent who
+  isn't female. Nothing in a life can be before the birth of any ancestor, and a couple's lives have
+  to overlap, as do those of a child and their adopter. Clashing dates are reported once the other
+  mistakes are mended.
+- A date is a mistake if it names a day, a month or a year that hasn't begun, even with "before" or
+  at either end of a "between". Today is the day in the computer's time zone, or in UTC if that zone
+  isn't known.
 - A birth is a mistake if it's certainly less than 10 years after a birth parent's, or more than 70
   after a female one's, or more than 100 after any other's. Just the two dates of birth are
   compared. It's reported by the child's line, and names the parent. Adopters have no such limits.

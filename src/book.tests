@@ -2,7 +2,7 @@ import time
 import ./dates
 import ./family_file
 import ./plain_text
-import ./sample_families { family_of, id_of, this_year }
+import ./sample_families { family_of, id_of, this_year, today }
 import ./sample_trees { Member, Tangle }
 import ./web_page
 
@@ -344,7 +344,7 @@ test "a line is reported just if the page lacks some of it, apart from the lives
   add_fact(edit lines, "separated", links[4], ("October 1967", "October 1968"), true)
 
   ann = "person ann\nname: Ann\nborn: 3 May 1990\nparents: p0 p1"
-  family = family_file.read("{lines.map(line => line.text).join("\n")}\n{ann}", this_year)
+  family = family_file.read("{lines.map(line => line.text).join("\n")}\n{ann}", today)
   page = shared_text(family, 0).words().list().join(" ")
   var lost = List<Int>()
   for at, line in lines {

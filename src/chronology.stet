@@ -1,4 +1,5 @@
 // Finds dates that can't be right. A slip of a century could make a living person look long dead.
+import time
 import ./dates { Years }
 import ./family { Event, Family, Person, longest_life_years }
 import ./outline { Mistake }
@@ -9,13 +10,13 @@ const youngest_parent_years = 10
 const oldest_mother_years = 70
 const oldest_parent_years = 100
 
-pub fn mistakes(family: Family, this_year: Int) -> List<Mistake> {
+pub fn mistakes(family: Family, today: time.Date) -> List<Mistake> {
   claim if result.is_empty() { is_possible(family) }
 
   ancestors = last_born_ancestors(family)
   var found = List<Mistake>()
   for id, person in family.people {
-    var report = Report { person, this_year }
+    var report = Report { person, today }
     report.check_life()
     for at, parent in family.tree.parents[id] {
       invariant if report.found.is_empty() {
@@ -103,7 +104,7 @@ spec fn is_possible_birth(family: Family, child: Person, link: Parent) -> Bool {
     and not (parent.sex is :female and died.is_certainly_before(born))
 }
 
-type Report { person: read Person, this_year: Int, found: List<Mistake> = [] }
+type Report { person: read Person, today: time.Date, found: List<Mistake> = [] }
 
 fn Report.add(edit self, line: Int, problem: Str) {
   @found.push(Mistake { line, message: "{@person.key}'s {problem}" })
@@ -196,7 +197,7 @@ fn is_gone_before(person: Person, other: Person) -> Bool {
 }
 
 fn Report.is_future(self, event: Event) -> Bool {
-  event.date is some(date) and date.last_year_named() > @this_year
+  event.date is some(date) and date.names_future(@today)
 }
 
 type Clash = before_birth | after_death | after_longest_life

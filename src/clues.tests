@@ -35,7 +35,7 @@ test "a date is recognized however it's written" (year: time.Year, month: time.M
 
     // A name is in every edition, so the file is refused.
     file = "person a\nname: Ann {written.replace("/", "-")} Lee\nborn: {day} {name} {year}"
-    expect family_file.read(file, year) fails family_file.Mistakes { .. }
+    expect family_file.read(file, time.Date { year, month, day }) fails family_file.Mistakes { .. }
   }
 }
 

@@ -104,12 +104,10 @@ pub spec fn Date.first_period(self) -> Period {
   }
 }
 
-// The last year that the date names, whatever its doubt.
-pub fn Date.last_year_named(self) -> time.Year {
-  match @form {
-    :exact(period) | :about(period) | :before(period) | :after(period) => period.year
-    :between(_, period) => period.year
-  }
+// Whether the date names a day, a month or a year that hasn't begun, whatever its doubt.
+pub fn Date.names_future(self, today: time.Date) -> Bool {
+  now = Period { year: today.year, month: today.month, day: today.day }
+  @periods().any(period => period.first() > now.first())
 }
 
 pub fn Date.is_certainly_before_year(self, year: Int) -> Bool {

@@ -1,4 +1,5 @@
 // Turns a family file into a Family, or into a list of all the mistakes in it.
+import time
 import unicode
 import ./chronology
 import ./clues
@@ -19,7 +20,7 @@ type Loader {
   parents: List<List<Parent>> = [],
 }
 
-pub fn read(file: [u8], this_year: Int) -> Family {
+pub fn read(file: [u8], today: time.Date) -> Family {
   // A mistake that was noticed always stops the book.
   claim if succeeds {
     Loader.report never called and outline.Outline.add_line never failed
@@ -56,7 +57,7 @@ pub fn read(file: [u8], this_year: Int) -> Family {
     people: loader.people,
   }
 
-  refuse_if_any(chronology.mistakes(loaded, this_year))
+  refuse_if_any(chronology.mistakes(loaded, today))
   loaded
 }
 

@@ -1,7 +1,8 @@
+import ./sample_families { today }
 import ./sample_trees { Member, Tangle }
 
 fn mistakes_in(file: [u8]) -> List<Text> {
-  _ = read(file, 2027) catch mistakes {
+  _ = read(file, today) catch mistakes {
     return mistakes.list.map(mistake => "{mistake.line}: {mistake.message}")
   }
 
@@ -36,7 +37,7 @@ const sample = """
   """
 
 test "people are linked wherever they are in the file, with undated children last" {
-  family = read(sample, 2027)
+  family = read(sample, today)
   expect family.find("ANN") == 3 and family.find("zed") is none
   expect family.tree.children[3] == [2, 0, 1]
   expect family.tree.is_adopted_by(0, 4)

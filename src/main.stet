@@ -1,7 +1,9 @@
 // The familybook command. This is the only module that touches files or the clock.
 import cli
 import io
+import system
 import time
+import zone
 import ./book { Book }
 import ./clues
 import ./edition { Edition }
@@ -60,17 +62,26 @@ fn stop(failure: Failure, message: Str) -> Stop {
   Stop { failure, message: "familybook: {message}" }
 }
 
+// The day where the computer is. A time zone that it doesn't know counts as UTC.
+fn local_date(now: Moment) -> time.Date {
+  here = zone.local(system.time_zone()) catch _ { zone.Zone.new_utc() }
+  here.to_local(now).date
+}
+
 fn load_edition(file: cli.File, options: Options) -> Edition {
   claim if succeeds { result.is_for_sharing == options.share }
 
-  this_year = time.date(Clock.now()).year
+  now = Clock.now()
   contents = io.read(file.path()) catch e { fail stop(:bad_request, "{e}") }
-  whole = family_file.read(contents, this_year) catch mistakes {
+  whole = family_file.read(contents, local_date(now)) catch mistakes {
     lines = mistakes.list.map(mistake => "{file.text()}:{mistake.line}: {mistake.message}")
     fail Stop { failure: :mistakes_in_file, message: lines.join("\n") }
   }
 
   if not options.share { return edition.for_family(whole) }
+
+  // This goes by UTC, so that what's withheld doesn't depend on where the edition is made.
+  this_year = time.date(now).year
   shared = edition.for_sharing(whole, this_year)
   for line in shared.lines_left_out(whole, this_year) {
     io.print_error(
@@ -163,7 +174,7 @@ fn write_many(file: cli.File, options: Options, request: ManyBooks) {
 }
 
 fn main() -> u8 {
-  claim never uses files except [io.read, io.make_folders, deliver]
+  claim never uses files except [io.read, io.make_folders, system.time_zone, deliver]
 
   options = cli.read<Options>("familybook") catch e { return cli.report(e) }
   match options.command {

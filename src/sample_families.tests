@@ -1,9 +1,11 @@
 // Families for the tests of several modules.
+import time
 import ./family { Family }
 import ./family_file
 import ./tree { Id }
 
 pub const this_year = 2027
+pub const today = time.Date { year: this_year, month: 1, day: 7 }
 
 // Each row is a record, with "; " between its lines. A row such as "Ann f; born: 1900" is short for
 // the person ann, who is female and is named Ann Lee.
@@ -20,7 +22,7 @@ pub fn family_of(rows: [Str]) -> Family {
     file.add(lines[1..].join(""))
   }
 
-  family_file.read(file, this_year) catch mistakes { panic("{mistakes.list}") }
+  family_file.read(file, today) catch mistakes { panic("{mistakes.list}") }
 }
 
 pub fn id_of(family: Family, key: Str) -> Id { family.find(key) else panic("no {key}") }

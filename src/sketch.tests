@@ -1,5 +1,5 @@
 import ./family_file
-import ./sample_families { family_of, id_of, this_year }
+import ./sample_families { family_of, id_of, today }
 
 // The first row is the founder.
 fn sketch_of(rows: [Str], key: Str, relation: Text? = "your cousin") -> Text {
@@ -56,7 +56,7 @@ test "a sketch says only what's known" {
 }
 
 test "a maiden name doesn't garble a sketch" {
-  family = family_file.read("person a\nname: Ann Lee (née Smith)\ndied: 1990", this_year)
+  family = family_file.read("person a\nname: Ann Lee (née Smith)\ndied: 1990", today)
   expect write(family, Register.new(family.tree, 0), 0, "you").text
     == "Ann Lee (née Smith) is you. Ann died in 1990."
 }

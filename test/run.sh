@@ -27,3 +27,9 @@ cmp family original
 printf 'person zoë\n name: Zoë Lee\n parents: bo\n' >> family
 "$PROGRAM" books family --grandchildren-of ann --into new/folder --format html
 grep -q 'A book for Zoë Lee' new/folder/zoë.html
+
+# The limits let it read a time zone by name. This one is 14 hours ahead of UTC.
+export TZ=Pacific/Kiritimati
+printf 'person cy\n name: Cy Lee\n born: %s\n' "$(date +%Y-%m-%d)" > newborn
+"$PROGRAM" book newborn --for cy > book 2> err
+[ ! -s err ]
