@@ -165,6 +165,11 @@ fn shared_facts(person: Person, this_year: Int, secret: Set<Clue>, giveaways: [D
     result.birth.date == born
   }
 
+  // They keep their birthplace too, unless it might date a living person's birth.
+  claim if is_known_dead(person, this_year) and is_place_harmless(person.birth, secret, this_year) {
+    result.birth.place == person.birth.place
+  }
+
   since = this_year - longest_life_years
   occupations = person.occupations.filter(note => not is_telling(note.text, secret, since))
   partnerships = person.partnerships.map(partnership => Partnership {
@@ -202,6 +207,14 @@ fn shared_facts(person: Person, this_year: Int, secret: Set<Clue>, giveaways: [D
       note => not note.is_private and not is_telling(note.text, secret, since)
     ),
   }
+}
+
+// The place has no clue, and doesn't speak of a birth unless the event was over 125 years ago.
+spec fn is_place_harmless(event: Event, secret: Set<Clue>, this_year: Int) -> Bool {
+  place = event.place else return true
+  (every clue in secret { lacks(place, clue) })
+    and ((event.date is some(date) and date.is_certainly_before_year(this_year - 125))
+      or not clues.may_tell_of_birth_since(place, this_year - 125))
 }
 
 // Anyone who was born in the year `since` or later may be living. Text can tell of such a birth

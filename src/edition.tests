@@ -35,6 +35,8 @@ test "a birth date is withheld unless the person is known to be dead" {
 test "the dead keep all their facts" {
   facts = each(
     "born: 31 December 1901",
+    "born: 3 May 1850 in Leeds",
+    "born: 3 May 1850 in Twin Falls",
     "born: about 1891",
     "born: 1990 in Leeds; died: yes",
     "born: 1990; died: before 2020",

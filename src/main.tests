@@ -161,6 +161,15 @@ test "--share reports a dead man's birthplace or date of death that it leaves ou
   })
 }
 
+test "--share keeps the birthplace of someone who was born too long ago to be living"
+    with scenarios {
+  with_tool(() => {
+    write_file("f", "person al\nname: Al Lee\nsex: male\nborn: 3 May 1850 in Leeds")
+    expect prose("book f --for al --share").contains("He was born on 3 May 1850 in Leeds.")
+    expect run_command("book f --for al --share").stderr == ""
+  })
+}
+
 test "each line that's left out is reported once, in order, by book and by books" with scenarios {
   with_tool(() => {
     write_file(
