@@ -1,25 +1,5 @@
 # Notes
 
-## Open questions
-- **Who "may still be living"?** The spec doesn't say. Here it's anyone with no recorded death,
-  unless they were certainly born more than 125 years ago. "died: after 1990" isn't a recorded
-  death, since it's often written for someone who was last heard of then. Nor is
-  "died: unknown", which may mean "I don't know whether".
-- **Is the birth date all that a sharing edition should withhold?** Other facts can give it away,
-  so those are withheld too, as listed below. Children stay in order of birth, so that all editions
-  have the same numbers, and that does show who is older.
-- **Should a sharing edition have notes at all?** It keeps those of the dead in which no clue to a
-  birth is found. Words alone can still get through, as in "Ann arrived on Christmas Day". The only
-  sure way is to leave out every note, or all but those marked as safe, and lose the stories.
-- **Should a place after a date have to look like a name?** Any words are allowed, apart from a list
-  of doubts, so "3 May 1850 in Leeds, if Bob is right" counts as an exact date. Asking for capitals
-  would stop that, but would also refuse "at home after a fall".
-- **Can a child be born more than a year after the father's death?** It's possible today, but far
-  likelier to be a slip, so it's refused. For a real case, write `died: yes` and put the date in a
-  note.
-- **Is the family file already in some format, such as GEDCOM?** The spec names none, so the program
-  has its own, made for typing by hand.
-
 ## Rules that must always hold
 1. Every descendant gets one number and one full entry. Someone who descends through two lines is
    cross-referenced from the other.
@@ -31,20 +11,22 @@
 7. A file in which a parent is certainly too old or too young never makes a book.
 8. A sharing edition tells me of every fact about the dead that it leaves out, apart from private
    notes.
+9. A sharing edition never withholds less than the rules below say.
 
 ## Other rules
 - Adopted children are descendants, and are marked as adopted.
 - Someone with two lines of descent is numbered in the shorter, or else under the parent with the
   lower number.
-- Children are numbered eldest first. Those with no birth date come last, in the file's order.
+- Children are numbered eldest first. Those with no birth date come last, in the file's order. A
+  sharing edition has the same numbers, so it does show who is older.
 - A descendant's partner or co-parent gets a sketch in that descendant's entry, and no number.
 - The name list has everyone that the book names, and nobody else in the file.
 - Only the closest relationship by birth is given, and an ancestor or a descendant is always called
   that. If an adoption makes a closer one, both are given.
-- "Half" is only said when both people have two known parents and share just one. Two people who have
-  just the same adopters are never half through them, and nor are those who are related through that
-  pair. A birth parent who's named in an adoption counts as an adopter, but a tie by birth stays
-  half.
+- "Half" is only said when both people have two known parents and share just one. Two people who
+  have just the same adopters are never half through them, and nor are those who are related through
+  that pair. A birth parent who's named in an adoption counts as an adopter, but a tie by birth
+  stays half.
 - An in-law is described through a relative, as in "the husband of your aunt". Someone who is
   further off is "a more distant connection of yours". "No known tie" means that no chain of
   parents, children and partners leads to them.
@@ -53,6 +35,9 @@
 - "About" allows ten years either way, when deciding who may be living and which dates clash.
 - An age at death is "about" unless both days are known. There's none for a date with "before",
   "after" or "between".
+- Someone may be living if they have no recorded death, unless they were certainly born more than
+  125 years ago, by the year in UTC. Neither "died: after 1990" nor "died: unknown" is a recorded
+  death.
 - For anyone who may be living, a sharing edition also withholds the birthplace, the date and place
   of an adoption, a "died: after", and all notes.
 - It leaves out the title, or anyone's note or occupation, if it has the birth year of someone who
@@ -63,16 +48,17 @@
 - It withholds a date of birth, death or adoption that names the birth year of a child, brother or
   sister who may be living, even with "about" or "after", and even if they're so by adoption. It
   may be a twin's, or that of a death from childbirth.
+- Apart from those and their private notes, the dead keep all their facts.
 - What it leaves out is reported by the line that has the fact, once, and in order of line. That
   covers the title, notes, occupations, the places of anyone's marriage or partnership, and the date
   or place in a `born:`, `died:` or `adopted:` of someone known to be dead. Private notes aren't
   reported, and nor are those three lines of anyone who may be living.
-- No book is written from a file with a mistake. That includes someone who is their own ancestor, and
-  an event outside a person's lifetime, which is at most 125 years. A birth or an adoption has to be
-  in the parent's lifetime too, though a birth may be up to a year after the death of a parent who
-  isn't female. Nothing in a life can be before the birth of any ancestor, and a couple's lives have
-  to overlap, as do those of a child and their adopter. Clashing dates are reported once the other
-  mistakes are mended.
+- No book is written from a file with a mistake. That includes someone who is their own ancestor,
+  and an event outside a person's lifetime, which is at most 125 years. A birth or an adoption has
+  to be in the parent's lifetime too, though a birth may be up to a year after the death of a parent
+  who isn't female. Nothing in a life can be before the birth of any ancestor, and a couple's lives
+  have to overlap, as do those of a child and their adopter. Clashing dates are reported once the
+  other mistakes are mended.
 - A date is a mistake if it names a day, a month or a year that hasn't begun, even with "before" or
   at either end of a "between". Today is the day in the computer's time zone, or in UTC if that zone
   isn't known.
@@ -82,6 +68,7 @@
 - A year has four digits, and can't be part of a name or a place. 3/4/1921 and 1921.. are refused. A
   name can't have a short date either, such as 3/5/90, or the person's own birth date in any form
   that a note would be left out for, such as 19900503.
+- A place may be any words, such as "at home after a fall", apart from those on the list of doubts.
 - Doubt after a date is refused even if it's about the place, since the two can't be told apart.
 - A line that's indented under a note is a mistake if it reads like a record (`person b`) or a field
   (`died: young`), or begins as `#12` does. Any other that begins with `#` is a comment.
