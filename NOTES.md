@@ -1,7 +1,12 @@
 # Notes
 
+## Open questions
+- An ancestor who has a partner's sketch gets only a pointer, as the ticket says. A partner's sketch
+  has no partnerships, so that ancestor's marriage to someone who is neither a descendant nor an
+  ancestor with a new sketch is told nowhere. Should the pointer's entry tell it?
+
 ## Rules that must always hold
-1. Every descendant gets one number and one full entry. Someone who descends through two lines is
+1. Every descendant gets one "No." and one full entry. Someone who descends through two lines is
    cross-referenced from the other.
 2. A date that I'm not sure of is never printed as if I were, and nor is an age worked out from it.
 3. A sharing edition never gives the birth date of anyone who may still be living.
@@ -12,6 +17,12 @@
 8. A sharing edition tells me of every fact about the dead that it leaves out, apart from private
    notes.
 9. A sharing edition never withholds less than the rules below say.
+10. With `--ancestors`, every ancestor, by birth or adoption, owns exactly one number, n, and their
+    birth parents are at 2n or 2n + 1.
+11. With `--ancestors`, every ancestor's life is told somewhere in the book, and the ancestors' part
+    never tells one again.
+12. The ancestors' part gives away nothing that a sharing edition withholds, and prints no doubtful
+    date as exact.
 
 ## Other rules
 - Adopted children are descendants, and are marked as adopted.
@@ -19,8 +30,27 @@
   lower number.
 - Children are numbered eldest first. Those with no birth date come last, in the file's order. A
   sharing edition has the same numbers, so it does show who is older.
-- A descendant's partner or co-parent gets a sketch in that descendant's entry, and no number.
+- A descendant's partner or co-parent gets a sketch in that descendant's entry, and no "No.".
 - The name list has everyone that the book names, and nobody else in the file.
+- `--ancestors` adds a part just before the name list, and a last paragraph to "How to read this
+  book", unless the reader has no parents or adopters.
+- The reader is A1. The birth parents of n are 2n and 2n + 1, in the order male, sex not given,
+  female, and otherwise as in `parents:`. A lone parent is odd if female, and else even. Someone on
+  several lines owns their lowest number, and their parents are numbered from that one alone.
+- Then each adopter of anyone numbered who still has no number starts a series, which is finished
+  before the next begins: B to Z, then AA, AB and so on. They're taken in order of the adopted
+  person's number, and then as the `adoption` lines name them, whatever their dates. An earlier
+  series counts as lower.
+- The part is in order of number, without A1. Series A has a heading for each generation, and the
+  others share one. An ancestor who has a sketch already gets "see No. 2", or for a partner "see
+  under No. 2", the first entry with their sketch. Any other gets a sketch with their partnerships,
+  and nothing after it. A number that its person doesn't own gets "see A8".
+- A name in an ancestor's sketch has its "No.", or else any number that the person owns.
+- In the name list, an ancestor's row ends with the number that they own, which replaces "at the
+  front". Someone with no number of either kind gets the ancestors' sketches that name them, as in
+  "under No. 3; under A6". The reader's row never has either. With the part, namesakes with no "No."
+  in their row come last, in order of their first number, apart from the reader.
+- In HTML, each "see" in the part and each number in the name list links to its entry.
 - Only the closest relationship by birth is given, and an ancestor or a descendant is always called
   that. If an adoption makes a closer one, both are given.
 - "Half" is only said when both people have two known parents and share just one. Two people who
