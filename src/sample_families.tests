@@ -1,7 +1,8 @@
 // Families for the tests of several modules.
 import time
-import ./family { Family }
+import ./family { Family, Sex }
 import ./family_file
+import ./sample_trees { Member, Tangle }
 import ./tree { Id }
 
 pub const this_year = 2027
@@ -26,3 +27,22 @@ pub fn family_of(rows: [Str]) -> Family {
 }
 
 pub fn id_of(family: Family, key: Str) -> Id { family.find(key) else panic("no {key}") }
+
+// A tangle of people who are named after their positions, as in "P0 Lee", and have no dates.
+pub data Clan { tangle: Tangle, sexes: [Sex; 9], couples: [(Member, Member); 3] }
+
+pub fn Clan.family(self) -> Family {
+  var rows = List<Text>()
+  for id, parents in @tangle.tree().parents {
+    sex = if @sexes[id] is :unstated { "other" } else { @sexes[id].name }
+    by_birth = parents.filter(parent => parent.link is :birth).map(parent => "p{parent.id}")
+    rows.push("P{id} {sex}; parents: {by_birth.join(" ")}; note: Life of P{id}.")
+  }
+
+  for (child, parent) in @tangle.adopted() { rows.push("adoption p{child} by p{parent}") }
+  for (a, b) in @couples {
+    if a != b { rows.push("marriage p{a} p{b}") }
+  }
+
+  family_of(rows.map(row => row[..]))
+}
