@@ -86,6 +86,9 @@ pub fn Ancestry.position(self, person: Id) -> Size? { @positions.get(person) }
 // The number that the person owns, as it's printed.
 pub fn Ancestry.label(self, person: Id) -> Text? { @entries[try @position(person)].number.label() }
 
+// How many generations above the start of its series the number is.
+pub fn Number.generations_up(self) -> Int { @value.bit_length() - 1 }
+
 // As in "A6". The series run from A to Z, and then from AA.
 pub fn Number.label(self) -> Text {
   var letters = "", rest = @series + 1

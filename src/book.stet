@@ -1,10 +1,12 @@
 // Arranges an edition's facts as a book, ready to be laid out in any format.
 part proofs/book
 
+import ./ancestry { Ancestry, Number }
 import ./charts
 import ./edition { Edition }
 import ./family { Family }
-import ./name_list { Mentions }
+import ./kinship { Kin }
+import ./name_list { Mentions, Target }
 import ./register { Register }
 import ./relations
 import ./sketch
@@ -20,10 +22,16 @@ pub type Block =
   | partner(sketch: Text)
   | children(caption: Text, List<Child>)
   | chart(caption: Text, List<charts.Row>)
+  | ancestor(label: Text, sketch: Text)
+  | pointer(label: Text, Pointer)
   | names(List<name_list.Row>)
 
 // A cross-reference is for a child who was given their number under another parent.
 pub data Child { number: Int, text: Text, is_cross_reference: Bool }
+
+// In the ancestors' part, this stands in for a life that's told elsewhere. `see` is as in "see No.
+// 2".
+pub data Pointer { text: Text, see: Text, target: Target }
 
 type Composer {
   family: read Family,
@@ -31,22 +39,26 @@ type Composer {
   relations: List<Text?>,
   blocks: List<Block> = [],
   mentions: Mentions = Mentions.new(),
+  partner_entries: Map<Id, Int> = Map(),  // The first entry that has each partner's sketch.
 }
 
-pub fn compose(edition: Edition, founder: Id, reader: Id) -> Book {
+pub fn compose(edition: Edition, founder: Id, reader: Id, with_ancestors: Bool = false) -> Book {
   claim if Register.new(edition.family.tree, founder) returns numbered {
     follows(result.blocks, edition.family.tree, numbered, numbered.entries.size)
   }
 
   family = edition.family
   register = Register.new(family.tree, founder)
+  has_part = with_ancestors and not family.tree.parents[reader].is_empty()
   var composer = Composer { family, register, relations: relations.to_reader(family, reader) }
-  composer.add_preface(reader, edition.is_for_sharing)
+  composer.add_preface(reader, edition.is_for_sharing, has_part)
   composer.add_pedigree(reader)
   composer.add_generations()
-  names = composer.name_list()
-  proof still_follows(composer.blocks, names, family.tree, register, register.entries.size)
-  composer.blocks.append(names)
+  var back = List<Block>()
+  if has_part { back = composer.ancestors(Ancestry.new(family, reader)) }
+  back.append(composer.name_list())
+  proof still_follows(composer.blocks, back, family.tree, register, register.entries.size)
+  composer.blocks.append(back)
 
   Book {
     title: family.title?.text else "A Family History",
@@ -63,7 +75,7 @@ pub fn compose(edition: Edition, founder: Id, reader: Id) -> Book {
   }
 }
 
-fn Composer.add_preface(edit self, reader: Id, is_for_sharing: Bool) {
+fn Composer.add_preface(edit self, reader: Id, is_for_sharing: Bool, has_ancestors: Bool) {
   var sentences: List<Text> = [
     "Each descendant has one number and one entry, a generation at a time.",
     "Someone who descends through two lines is numbered in the first, and the other refers you there.",
@@ -76,6 +88,12 @@ fn Composer.add_preface(edit self, reader: Id, is_for_sharing: Bool) {
     @blocks.push(
       :paragraph("This edition leaves out the birth dates of anyone who may still be living.")
     )
+  }
+
+  if has_ancestors {
+    own = "Your ancestors have numbers of their own, and you are A1."
+    rule = "Double a number to find that person's father, and add one for their mother."
+    @blocks.push(:paragraph("{own} {rule}"))
   }
 }
 
@@ -106,6 +124,53 @@ fn Composer.add_generations(edit self) {
   }
 }
 
+// The ancestors' part, which has an entry for each number but the reader's.
+fn Composer.ancestors(edit self, numbered: Ancestry) -> List<Block> {
+  var blocks = List<Block>(), heading = ""
+  for position in 1..numbered.entries.size {
+    own_heading = heading_for(numbered.entries[position].number)
+    if own_heading != heading {
+      blocks.push(:heading(own_heading))
+      heading = own_heading
+    }
+
+    blocks.push(@ancestor(numbered, position))
+  }
+
+  blocks
+}
+
+fn heading_for(number: Number) -> Text {
+  if number.series > 0 { return "Your ancestors by adoption" }
+  "Your {terms.words(Kin { up: number.generations_up(), down: 0 }, :unstated)}s"
+}
+
+fn Composer.ancestor(edit self, numbered: Ancestry, position: Size) -> Block {
+  id = numbered.entries[position].person
+  label = numbered.entries[position].number.label()
+  if @pointer(numbered, position) is some(pointer) { return :pointer(label, pointer) }
+  written = sketch.write(@family, @register, id, @relations[id], numbered)
+  :ancestor(label, written.text)
+}
+
+// Where to look, if the book has already told the life of the ancestor at this position.
+fn Composer.pointer(self, numbered: Ancestry, position: Size) -> Pointer? {
+  id = numbered.entries[position].person
+  person = @family.people[id]
+  if numbered.position(id) != position {
+    own = numbered.label(id) else panic("everyone who has an entry owns a number")
+    return Pointer { text: person.name.full(), see: "see {own}", target: :ancestor(own) }
+  }
+
+  text = sketch.introduction(person, @relations[id])
+  if @register.number(id) is some(number) {
+    return Pointer { text, see: "see No. {number}", target: :descendant(number) }
+  }
+
+  under = try @partner_entries.get(id)
+  Pointer { text, see: "see under No. {under}", target: :descendant(under) }
+}
+
 fn Composer.name_list(self) -> List<Block> {
   [
     :heading("List of names"),
@@ -131,6 +196,7 @@ fn Composer.section(edit self, number: Int, id: Id) -> List<Block> {
     invariant every block in blocks[1..] { block is :partner(_) }
 
     if @register.number(partner) is not none { continue }
+    if not @partner_entries.has(partner) { @partner_entries[partner] = number }
     text = @write_sketch(partner, number)
     blocks.push(:partner(text))
   }

@@ -375,3 +375,68 @@ test "an approximate year is never printed without its doubt" {
   expect text.count(" 18") == text.count("{doubt} 18")
   expect text.count("aged ") == text.count("aged about ")
 }
+
+// The founder is the first row. The part is returned without its blank lines and underlines.
+fn ancestors_part(rows: [Str], reader: Str) -> List<Text> {
+  family = family_of(rows)
+  page = plain_text.render(compose(edition.for_family(family), 0, id_of(family, reader), true))
+  body =
+    page.cut_text("LIST OF NAMES").0.cut_text("THE FIRST GENERATION").1 else panic("it's a book")
+  lines = body.lines().filter(line => not line.is_empty() and not line.starts_with("-"))
+  start = lines.find_where(line => line.starts_with("YOUR ")) else panic("there's a part")
+  lines[start..].map(line => "{line}")
+}
+
+test "an ancestor gets a pointer to a sketch that they have, or else a sketch" {
+  rows: List<Str> = [
+    "Top m; parents: old",
+    "Al m; parents: top",
+    "Bo m; parents: top",
+    "Cy m; parents: top",
+    "Di f; parents: old gran",
+    "marriage al gran",
+    "marriage bo di",
+    "Me; parents: cy di",
+    "Old m; died: 1900",
+    "Gran f",
+    "Una f",
+    "marriage old una",
+    "marriage old gran",
+    "adoption old by ed",
+    "Ed m",
+    "partnership ed top",
+  ]
+  expect ancestors_part(rows, "me") == [
+    "YOUR PARENTS",
+    "A2.   Cy Lee is your father: see No. 4.",
+    "A3.   Di Lee is your mother: see under No. 3.",
+    "YOUR GRANDPARENTS",
+    "A4.   Top Lee is your grandfather: see No. 1.",
+    "A6.   Old Lee is your grandfather. He was adopted by Ed Lee (B1). Old",
+    "      married Una Lee. Old married Gran Lee (A7). Old died in 1900.",
+    "A7.   Gran Lee is your grandmother: see under No. 2.",
+    "YOUR GREAT-GRANDPARENTS",
+    "A8.   Old Lee: see A6.",
+    "YOUR ANCESTORS BY ADOPTION",
+    "B1.   Ed Lee is your great-grandfather by adoption: see under No. 1.",
+  ]
+}
+
+test "each generation has its heading, and a reader with only adopters has just one" {
+  rows = List.filled_by(7, id => "P{id}; parents: p{id + 1}") + ["P7"]
+  expect ancestors_part(rows.map(row => row[..]), "p0").filter(line => line.starts_with("YOUR"))
+    == [
+      "YOUR PARENTS",
+      "YOUR GRANDPARENTS",
+      "YOUR GREAT-GRANDPARENTS",
+      "YOUR GREAT-GREAT-GRANDPARENTS",
+      "YOUR GREAT-GREAT-GREAT-GRANDPARENTS",
+      "YOUR 4-TIMES-GREAT-GRANDPARENTS",
+      "YOUR 5-TIMES-GREAT-GRANDPARENTS",
+    ]
+  expect ancestors_part(["Me", "Al", "Bo", "adoption me by al bo"], "me") == [
+    "YOUR ANCESTORS BY ADOPTION",
+    "B1.   Al Lee is your parent by adoption.",
+    "C1.   Bo Lee is your parent by adoption.",
+  ]
+}

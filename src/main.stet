@@ -16,6 +16,7 @@ import ./web_page
 // Turns a file of relatives into a numbered family book.
 data Options {
   from: Text?,             // whose descendants to list (by default, the ancestor who has the most)
+  ancestors: Bool,         // add a part that has every ancestor of the reader
   share: Bool,             // make an edition for sharing, without the birth dates of the living
   format: Format = :text,  // html is for printing, or for reading in a browser
   command: Command,
@@ -131,21 +132,21 @@ fn deliver(text: Str, out: Path?, source: Path) {
 }
 
 fn write_one(file: cli.File, options: Options, request: OneBook) {
-  claim before book.compose(facts, _, _) { facts.is_for_sharing == options.share }
+  claim before book.compose(facts, _, _, _) { facts.is_for_sharing == options.share }
   claim before deliver(_, _, source) { identical(source, file.path()) }
 
   chosen = load_edition(file, options)
   reader = find_person(chosen.family, request.reader)
   founder = choose_founder(chosen.family, options, reader)
   deliver(
-    render(book.compose(chosen, founder, reader), options.format),
+    render(book.compose(chosen, founder, reader, options.ancestors), options.format),
     request.out?.path(),
     file.path(),
   )
 }
 
 fn write_many(file: cli.File, options: Options, request: ManyBooks) {
-  claim before book.compose(facts, _, _) { facts.is_for_sharing == options.share }
+  claim before book.compose(facts, _, _, _) { facts.is_for_sharing == options.share }
   claim before deliver(_, _, source) { identical(source, file.path()) }
 
   chosen = load_edition(file, options)
@@ -164,7 +165,7 @@ fn write_many(file: cli.File, options: Options, request: ManyBooks) {
     mark = if chosen.is_for_sharing { ".shared" } else { "" }
     key = chosen.family.people[reader].key
     name = "{key}{mark}.{options.format.extension}"
-    text = render(book.compose(chosen, founder, reader), options.format)
+    text = render(book.compose(chosen, founder, reader, options.ancestors), options.format)
     deliver(text, "{folder}/{name}", file.path())
     Console.print(name)
     if chosen.is_for_sharing and not clues.in_text(key).is_empty() {

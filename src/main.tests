@@ -74,6 +74,19 @@ test "each grandchild gets a book, and the two editions have different names" wi
   })
 }
 
+test "with --ancestors, each grandchild's file is what book prints for them" with scenarios {
+  with_tool(() => {
+    (options, ending) = each(("", "txt"), ("--share --format html", "shared.html"))
+    common = "--ancestors --from nora {options}"
+    expect run_command("books family --grandchildren-of nora --into out {common}").stdout
+      == "lucy.{ending}\nowen.{ending}\n"
+    for (reader, label) in [("lucy", "A2."), ("owen", "B1.")] {
+      printed = run_command("book family --for {reader} {common}").stdout
+      expect read_file("out/{reader}.{ending}") == printed and printed.contains(label)
+    }
+  })
+}
+
 test "a family file that's named after a grandchild isn't overwritten" with scenarios {
   with_tool(() => {
     write_file("owen.txt", hartley)

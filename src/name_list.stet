@@ -3,6 +3,9 @@ import ./family { Family }
 import ./register { Register }
 import ./tree { Id }
 
+// An entry that the reader is sent to, by a descendant's number or by one such as A6.
+pub type Target = descendant(Int) | ancestor(Text)
+
 // `numbers` has a descendant's own entry, or else the entries that name the person. It's empty for
 // someone who is only at the front of the book.
 pub data Row { text: Text, has_own_entry: Bool, numbers: List<Int> }

@@ -18,7 +18,9 @@ fn render_block(block: Block) -> Text {
   match block {
     :heading(text) => "\n{unicode.upper(text)}\n{"-".repeat(unicode.display_width(text))}\n"
     :paragraph(text) => hanging("", "", text)
-    :entry(number, sketch) => hanging("{number}. ".pad_end(margin.size), margin, sketch)
+    :entry(number, sketch) => entry("{number}", sketch)
+    :ancestor(label, sketch) => entry(label, sketch)
+    :pointer(label, pointer) => entry(label, "{pointer.text}: {pointer.see}.")
     :partner(sketch) => hanging(margin, margin, sketch)
     :children(caption, children) => {
       indent = " ".repeat(margin.size * 2)
@@ -43,6 +45,8 @@ fn render_block(block: Block) -> Text {
       .join("")
   }
 }
+
+fn entry(label: Str, text: Str) -> Text { hanging("{label}. ".pad_end(margin.size), margin, text) }
 
 fn centered(text: Str) -> Text {
   wrap(text, page_width).map(row => "{unicode.center(row, page_width).trim_end()}\n").join("")

@@ -1,5 +1,6 @@
 // Writes a person's life as a paragraph.
 import unicode
+import ./ancestry { Ancestry }
 import ./dates
 import ./family { Event, Family, Partnership, Person }
 import ./register { Register }
@@ -10,9 +11,16 @@ import ./tree { Id }
 pub data Sketch { text: Text = "", named: List<Id> = [] }
 
 // Someone who married into the family has their partnerships told in their partners' entries.
-pub fn write(family: Family, register: Register, id: Id, relation: Text?) -> Sketch {
+// `ancestry` is only given for a sketch in the ancestors' part, which has no such entries.
+pub fn write(
+  family: Family,
+  register: Register,
+  id: Id,
+  relation: Text?,
+  ancestry: read Ancestry? = none,
+) -> Sketch {
   person = family.people[id]
-  var writer = Writer { family, register, person }
+  var writer = Writer { family, register, ancestry, person }
   writer.introduce(id, relation)
   writer.tell_birth(id)
   for adoption in person.adoptions {
@@ -25,13 +33,18 @@ pub fn write(family: Family, register: Register, id: Id, relation: Text?) -> Ske
     writer.say("{writer.subject()} worked as {join_with_and(jobs)}")
   }
 
-  if register.number(id) is not none {
+  if register.number(id) is not none or ancestry is not none {
     for partnership in person.partnerships { writer.tell_partnership(partnership) }
   }
 
   for note in person.notes { writer.say(note.text) }
   if person.death is some(death) { writer.tell_death(death) }
   writer.sketch
+}
+
+pub fn introduction(person: Person, relation: Text?) -> Text {
+  name = person.name.full()
+  if relation is some(phrase) { "{name} is {phrase}" } else { "{name} has no known tie to you" }
 }
 
 // A name, with the number of that person's entry if they have one.
@@ -48,6 +61,7 @@ pub fn join_with_and(items: [Text]) -> Text {
 type Writer {
   family: read Family,
   register: read Register,
+  ancestry: read Ancestry?,
   person: read Person,
   sketch: Sketch = Sketch {},
 }
@@ -65,15 +79,22 @@ fn Writer.subject(self) -> Text {
 
 fn Writer.mention_all(edit self, ids: [Id]) -> Text {
   @sketch.named.extend(ids)
-  join_with_and(ids.map(id => reference(@family, @register, id)))
+  join_with_and(ids.map(id => @reference(id)))
+}
+
+fn Writer.reference(self, id: Id) -> Text {
+  if @ancestry is some(numbered)
+      and @register.number(id) is none
+      and numbered.label(id) is some(label) {
+    return "{@family.people[id].name.full()} ({label})"
+  }
+
+  reference(@family, @register, id)
 }
 
 fn Writer.introduce(edit self, id: Id, relation: Text?) {
   @sketch.named.push(id)
-  name = @person.name.full()
-  @say(
-    if relation is some(phrase) { "{name} is {phrase}" } else { "{name} has no known tie to you" }
-  )
+  @say(introduction(@person, relation))
 }
 
 fn Writer.tell_birth(edit self, id: Id) {

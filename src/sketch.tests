@@ -60,3 +60,13 @@ test "a maiden name doesn't garble a sketch" {
   expect write(family, Register.new(family.tree, 0), 0, "you").text
     == "Ann Lee (née Smith) is you. Ann died in 1990."
 }
+
+test "an ancestor's sketch has their partnerships, and gives a No. before any other number" {
+  family = family_of([
+    "Top", "Al; parents: top", "Bo", "Cy", "Me; parents: al bo", "marriage bo cy", "marriage bo al",
+  ])
+  expect write(family, Register.new(family.tree, 3), 2, "yours", Ancestry.new(family, 4)).text
+    == "Bo Lee is yours. Bo married Cy Lee (No. 1). Bo married Al Lee (A2)."
+  expect write(family, Register.new(family.tree, 0), 2, "yours", Ancestry.new(family, 4)).text
+    == "Bo Lee is yours. Bo married Cy Lee. Bo married Al Lee (No. 2)."
+}

@@ -1,7 +1,7 @@
 // Lays a book out as one HTML file, to print or to read in a browser.
 import markup
 import ./book { Block, Book, Child }
-import ./name_list
+import ./name_list { Target }
 
 const style: Html = embed "page_style.html"
 
@@ -30,6 +30,9 @@ fn render_block(block: Block) -> Html {
     :heading(text) => "<h2>{text}</h2>\n"
     :paragraph(text) => paragraph(text)
     :entry(number, sketch) => "<p class='entry' id='n{number}'><b>{number}.</b>{sketch}</p>\n"
+    :ancestor(label, sketch) => ancestor_entry(label, "{sketch}")
+    :pointer(label, pointer) =>
+      ancestor_entry(label, "{pointer.text}: {link(pointer.target, pointer.see)}.")
     :partner(sketch) => "<p class='partner'>{sketch}</p>\n"
     :children(caption, children) => {
       items = children.map(child => child_item(child))
@@ -43,6 +46,19 @@ fn render_block(block: Block) -> Html {
       items = rows.map(row => name_item(row))
       "<ul>\n{items}</ul>\n"
     }
+  }
+}
+
+fn ancestor_entry(label: Str, text: Html) -> Html {
+  // A longer label fills the margin that the style gives it, and would run into the name.
+  gap = if label.size > 4 { " " } else { "" }
+  "<p class='entry' id='{label}'><b>{label}.</b>{gap}{text}</p>\n"
+}
+
+fn link(target: Target, text: Str) -> Html {
+  match target {
+    :descendant(number) => "<a href='#n{number}'>{text}</a>"
+    :ancestor(label) => "<a href='#{label}'>{text}</a>"
   }
 }
 
