@@ -50,13 +50,14 @@ pub fn compose(edition: Edition, founder: Id, reader: Id, with_ancestors: Bool =
   family = edition.family
   register = Register.new(family.tree, founder)
   has_part = with_ancestors and not family.tree.parents[reader].is_empty()
+  pedigree: Ancestry? = if has_part { Ancestry.new(family, reader) } else { none }
   var composer = Composer { family, register, relations: relations.to_reader(family, reader) }
   composer.add_preface(reader, edition.is_for_sharing, has_part)
   composer.add_pedigree(reader)
   composer.add_generations()
   var back = List<Block>()
-  if has_part { back = composer.ancestors(Ancestry.new(family, reader)) }
-  back.append(composer.name_list())
+  if pedigree is some(numbers) { back = composer.ancestors(numbers) }
+  back.append(composer.name_list(pedigree))
   proof still_follows(composer.blocks, back, family.tree, register, register.entries.size)
   composer.blocks.append(back)
 
@@ -150,6 +151,7 @@ fn Composer.ancestor(edit self, numbered: Ancestry, position: Size) -> Block {
   label = numbered.entries[position].number.label()
   if @pointer(numbered, position) is some(pointer) { return :pointer(label, pointer) }
   written = sketch.write(@family, @register, id, @relations[id], numbered)
+  @mentions.add_under_ancestor(written.named, position)
   :ancestor(label, written.text)
 }
 
@@ -171,11 +173,11 @@ fn Composer.pointer(self, numbered: Ancestry, position: Size) -> Pointer? {
   Pointer { text, see: "see under No. {under}", target: :descendant(under) }
 }
 
-fn Composer.name_list(self) -> List<Block> {
+fn Composer.name_list(self, numbered: read Ancestry?) -> List<Block> {
   [
     :heading("List of names"),
     :paragraph("The numbers are those of entries, and not of pages."),
-    :names(@mentions.rows(@family, @register, @relations)),
+    :names(@mentions.rows(@family, @register, numbered, @relations)),
   ]
 }
 

@@ -440,3 +440,41 @@ test "each generation has its heading, and a reader with only adopters has just 
     "C1.   Bo Lee is your parent by adoption.",
   ]
 }
+
+// Everyone is called Jo, so the rows are in order of number alone.
+test "the name list gives the ancestors' numbers, and puts namesakes with no No. last" {
+  people = [
+    ("me", "pa ma"),
+    ("pa", "top"),
+    ("ma", "gran"),
+    ("gran", "old"),
+    ("old", ""),
+    ("top", ""),
+    ("aunt", "top"),
+    ("both", ""),
+    ("second", ""),
+    ("ad", ""),
+    ("stranger", ""),
+  ]
+  records = people.map(((id, parents)) => "person {id}\nname: Jo\nparents: {parents}\n")
+  links = [
+    "marriage aunt both",
+    "marriage gran both",
+    "marriage old second",
+    "marriage gran second",
+    "marriage gran second",
+    "adoption old by ad",
+  ]
+  family = family_file.read(records.join("") + links.join("\n"), today)
+  (founder, expected) = each(
+    (
+      "top",
+      "No. 1; A4|No. 2; A2|under No. 2, 4; A3|under No. 2; A6|No. 3|under No. 3; under A6|No. 4|under A6, A12|A12|B1",
+    ),
+    ("stranger", "at the front|No. 1|A2|A3|A4|A6|under A6|under A6, A12|A12|B1"),
+  )
+  page = plain_text.render(compose(edition.for_family(family), id_of(family, founder), 0, true))
+  list = page.cut_text("not of pages.\n\n").1 else panic("there's a name list")
+  expect list.replace("\n      ", " ").lines().filter_map(row => row.cut_text(": ").1).join("|")
+    == expected
+}

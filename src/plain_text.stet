@@ -39,8 +39,10 @@ fn render_block(block: Block) -> Text {
     }
     :names(rows) => rows
       .map(row => {
-        numbers = row.numbers.map(number => " {number}").join(",")
-        hanging("", margin, "{row.text}: {row.pointer()}{numbers}")
+        places = row.places.map(
+          place => place.lead + place.targets.map(target => target.label()).join(", ")
+        )
+        hanging("", margin, "{row.text}: {places.join("; ")}")
       })
       .join("")
   }

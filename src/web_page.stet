@@ -68,10 +68,13 @@ fn child_item(child: Child) -> Html {
 }
 
 fn name_item(row: name_list.Row) -> Html {
-  var links = List<Html>()
-  for at, number in row.numbers {
-    links.push("{if at > 0 { "," } else { "" }} <a href='#n{number}'>{number}</a>")
+  var parts = List<Html>()
+  for index, place in row.places {
+    parts.push("{if index > 0 { "; " } else { "" }}{place.lead}")
+    for at, target in place.targets {
+      parts.push("{if at > 0 { ", " } else { "" }}{link(target, target.label())}")
+    }
   }
 
-  "<li>{row.text}: {row.pointer()}{links}</li>\n"
+  "<li>{row.text}: {parts}</li>\n"
 }
