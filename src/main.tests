@@ -4,6 +4,7 @@ import server/scenarios {
 }
 
 const hartley: [u8] = embed "../examples/hartley.txt"
+const golden = embed "golden/"
 
 fn with_tool(scene: fn()) {
   scenarios.run(main, autostart: false, files: [("family", hartley)], scene)
@@ -71,6 +72,36 @@ test "each grandchild gets a book, and the two editions have different names" wi
       == run_command("book family --for lucy --share --format html").stdout
     expect run_command("books family --grandchildren-of kate --into out")
       == CommandResult { exit_code: 2, stderr: "familybook: kate has no grandchildren\n" }
+  })
+}
+
+fn golden_text(name: Str) -> Text {
+  (_, bytes) = golden.first_where(file => file.0 == name) else panic("there's no {name}")
+  bytes.utf8() else panic("{name} is text")
+}
+
+test "with --ancestors, the owner's sample books are printed exactly" with scenarios {
+  with_tool(() => {
+    (family, options, expected) = each(
+      ("both_sides", "--from abe", "both_sides"),
+      ("both_sides", "--from abe --share", "both_sides.shared"),
+      ("cousins_marry", "--from lucy", "cousins_marry"),
+      ("sex_not_given", "--from lucy", "sex_not_given"),
+      ("adopted", "--from lucy", "adopted"),
+      ("no_parents", "", "no_parents"),
+    )
+    write_file("f", golden_text("{family}.family"))
+    expect run_command("book f --for lucy --ancestors {options}")
+      == CommandResult { stdout: golden_text("{expected}.book") }
+  })
+}
+
+test "books takes --ancestors after its other options" with scenarios {
+  with_tool(() => {
+    write_file("f", golden_text("both_sides.family"))
+    expect run_command("books f --grandchildren-of abe --into out --ancestors")
+      == CommandResult { stdout: "lucy.txt\n" }
+    expect read_file("out/lucy.txt") == golden_text("both_sides.book")
   })
 }
 

@@ -1,0 +1,4 @@
+person lucy
+  name: Lucy Lee
+  sex: female
+  born: 2014
