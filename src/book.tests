@@ -2,7 +2,7 @@ import time
 import ./dates
 import ./family_file
 import ./plain_text
-import ./sample_families { family_of, id_of, this_year, today }
+import ./sample_families { Clan, family_of, id_of, this_year, today }
 import ./sample_trees { Member, Tangle }
 import ./web_page
 
@@ -154,7 +154,8 @@ test "the name list has just the people that the book names" (
   founder: Member,
   reader: Member,
 ) {
-  page = plain_text.render(compose(edition.for_family(tangled_family(tangle)), founder, reader))
+  facts = edition.for_family(tangled_family(tangle))
+  page = plain_text.render(compose(facts, founder, reader, with_ancestors: each(false, true)))
   text = page.words().list().join(" ")
   (body, some(list)) = text.cut_text("LIST OF NAMES") else panic("there's a name list")
   for id in 0..9 {
@@ -244,11 +245,18 @@ test "nor do the births of the living show through any other fact, as text or as
   founder: Member,
   reader: Member,
 ) {
+  with_ancestors = each(false, true)
   [one, other] = [
     Birth { day: 1, month: 5, year: 1923 },
     Birth { day: 14, month: 11, year: 1937 },
-  ].map(first => compose(edition.for_sharing(gossip.family(first), this_year), founder, reader))
-    else panic("there are two")
+  ].map(
+    first => compose(
+      edition.for_sharing(gossip.family(first), this_year),
+      founder,
+      reader,
+      with_ancestors,
+    )
+  ) else panic("there are two")
   expect plain_text.render(one) == plain_text.render(other)
 
   html = web_page.render(one)
@@ -368,7 +376,9 @@ test "an approximate year is never printed without its doubt" {
   ])
 
   // A date may be wrapped, and in a chart the next row begins with the tree's stems.
-  composed = compose(edition.for_family(family), 0, 3)
+  // With Cy as the founder, the others are only told of as ancestors.
+  (founder, with_ancestors) = each((Id(0), false), (Id(0), true), (Id(3), true))
+  composed = compose(edition.for_family(family), founder, 3, with_ancestors)
   page = if each(false, true) { web_page.render(composed) } else { plain_text.render(composed) }
   text = page.replace("│", " ").words().list().join(" ")
   expect text.count("{doubt} 18") >= 9
@@ -477,4 +487,116 @@ test "the name list gives the ancestors' numbers, and puts namesakes with no No.
   list = page.cut_text("not of pages.\n\n").1 else panic("there's a name list")
   expect list.replace("\n      ", " ").lines().filter_map(row => row.cut_text(": ").1).join("|")
     == expected
+}
+
+// The reader and all their ancestors, by birth or adoption.
+fn forebears(tree: Tree, id: Id) -> List<Id> {
+  tree.parents[id].flat_map(parent => forebears(tree, parent.id)) + [id]
+}
+
+// Each sketch in a book, with the entry that it's in and whether it's that entry's own.
+data Told { target: Target, is_own: Bool, sketch: Text }
+
+fn sketches(blocks: [Block]) -> List<Told> {
+  var told = List<Told>(), last = 0
+  for block in blocks {
+    match block {
+      :entry(number, sketch) => {
+        told.push(Told { target: :descendant(number), is_own: true, sketch })
+        last = number
+      }
+      :partner(sketch) => told.push(Told { target: :descendant(last), is_own: false, sketch })
+      :ancestor(label, sketch) => told.push(Told { target: :ancestor(label), is_own: true, sketch })
+      else => {}
+    }
+  }
+
+  told
+}
+
+test "every ancestor's life is told, never again in their part, and where their entry says" (
+  clan: Clan,
+  founder: Member,
+  reader: Member,
+) {
+  family = clan.family()
+  before = sketches(compose(edition.for_family(family), founder, reader).blocks)
+  composed = compose(edition.for_family(family), founder, reader, true)
+  page = plain_text.render(composed).words().list().join(" ")
+  numbered = Ancestry.new(family, reader)
+  for id in 0..family.people.size {
+    life = "Life of P{id}."
+    earlier = before.filter(told => told.sketch.contains(life))
+    is_ancestor = id != reader and forebears(family.tree, reader).has(id)
+    expect page.count(life) == max(earlier.size, if is_ancestor { 1 } else { 0 })
+    if not is_ancestor { continue }
+
+    own = numbered.label(id) else panic("an ancestor has a number")
+    expect page.count(" {own}. P{id} Lee is your ") == 1
+    pointers = composed.blocks.filter_map(block => {
+      if block is :pointer(label, pointer) and label == own { pointer } else { none }
+    })
+
+    expect pointers.map(pointer => (pointer.target, pointer.see))
+      == earlier.first_items(1).map(told => {
+        (told.target, "see {if told.is_own { "" } else { "under " }}No. {told.target.label()}")
+      })
+
+    for entry in numbered.entries.filter(entry => entry.person == id)[1..] {
+      expect page.count(" {entry.number.label()}. P{id} Lee: see {own}. ") == 1
+    }
+  }
+}
+
+test "the ancestors' part has every number but A1 in order, and leaves the rest word for word" (
+  clan: Clan,
+  founder: Member,
+  reader: Member,
+) {
+  family = clan.family()
+  plain = compose(edition.for_family(family), founder, reader)
+  full = compose(edition.for_family(family), founder, reader, true)
+  if family.tree.parents[reader].is_empty() {
+    expect full == plain
+    return
+  }
+
+  // The name list is the last three blocks, and the new paragraph is the third.
+  end = plain.blocks.size - 3
+  expect full.blocks[..2] == plain.blocks[..2] and full.blocks[3..end + 1] == plain.blocks[2..end]
+  labels = full.blocks[end + 1..full.blocks.size - 3].filter_map(block => match block {
+    :heading(_) => none
+    :ancestor(label, _) | :pointer(label, _) => copy label
+    else => panic("the part has only headings and entries")
+  })
+
+  expect labels == Ancestry.new(family, reader).entries[1..].map(entry => entry.number.label())
+}
+
+test "with the ancestors, each name's row leads to the right entries, and each link to just one" (
+  clan: Clan,
+  founder: Member,
+  reader: Member,
+) {
+  family = clan.family()
+  composed = compose(edition.for_family(family), founder, reader, true)
+  some(:names(rows)) = composed.blocks.last() else panic("the name list is last")
+  register = Register.new(family.tree, founder)
+  numbered = Ancestry.new(family, reader)
+  for id in 0..family.people.size {
+    naming = sketches(composed.blocks).filter(told => told.sketch.contains("P{id} Lee"))
+    var expected = naming.map(told => told.target)
+    expected.dedup()
+    if register.number(id) is some(number) { expected = [:descendant(number)] }
+    if numbered.label(id) is some(own) {
+      expected.retain(target => target is :descendant(_))
+      if id != reader { expected.push(:ancestor(own)) }
+    }
+
+    own_rows = rows.filter(row => row.text.starts_with("Lee, P{id}"))
+    expect own_rows.flat_map(row => row.places.flat_map(place => copy place.targets)) == expected
+  }
+
+  html = web_page.render(composed)
+  for rest in html.split_text("href='#")[1..] { expect html.count("id='{rest.cut('\'').0}'") == 1 }
 }
