@@ -84,7 +84,11 @@ pub fn Mentions.rows(
   }
 
   keyed.sort_with((a, b) => a.0 < b.0 or (a.0 == b.0 and a.1 < b.1))
-  keyed.map(((_, _, row)) => row)
+
+  // The rows are moved, since `map` would copy them all.
+  var rows = List<Row>()
+  for (_, _, row) in take keyed { rows.push(row) }
+  rows
 }
 
 // An ancestor's own entry, or the sketches that name someone with no number of either kind.

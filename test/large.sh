@@ -27,3 +27,19 @@ awk 'BEGIN {
 "$PROGRAM" book deep --for p19999 --format html > book
 [ "$(grep -c "class='entry'" book)" = 19999 ]
 grep -q 'Pat000000 Lee is your 9997-times-great-grandparent' book
+
+# Each of those ancestors is on two lines, and the last numbers have over 3,000 digits. 2^9999 is
+# 9975 and so on, and ends in 4688.
+"$PROGRAM" book deep --for p19999 --from p19999 --ancestors | grep '^A[0-9]' | cut -d' ' -f1 > labels
+[ "$(wc -l < labels)" -eq 39994 ]
+grep -Eq '^A9975[0-9]{3002}4688\.$' labels
+
+# Every ancestor for 17 generations, each with the number in their name.
+awk 'BEGIN {
+  for (i = 1; i < 262144; i++) {
+    printf "person p%d\n name: Pat%06d Lee\n sex: %s\n", i, i, i % 2 ? "female" : "male"
+    if (i < 131072) printf " parents: p%d p%d\n", 2 * i + 1, 2 * i
+  }
+}' > full
+"$PROGRAM" book full --for p1 --ancestors --share > book
+[ "$(awk '/^A[0-9]/ && $2 == sprintf("Pat%06d", substr($1, 2))' book | wc -l)" -eq 262142 ]
