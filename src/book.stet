@@ -127,6 +127,8 @@ fn Composer.add_generations(edit self) {
 
 // The ancestors' part, which has an entry for each number but the reader's.
 fn Composer.ancestors(edit self, numbered: Ancestry) -> List<Block> {
+  claim every block in result { block is not :entry(_, _) }
+
   var blocks = List<Block>(), heading = ""
   for position in 1..numbered.entries.size {
     own_heading = heading_for(numbered.entries[position].number)
