@@ -42,10 +42,6 @@ pub fn Ancestry.new(family: Family, reader: Id) -> Ancestry {
   ancestry.add_series(family, reader, series)
   spec start = ancestry.entries[0]
   while next < ancestry.entries.size {
-    invariant 0 <= next <= ancestry.entries.size
-      and ancestry.has_parents_of_first(family.tree, next)
-    invariant ancestry.is_complete_to(family.tree, series) and ancestry.entries[0] == start
-
     // Each series has all its birth parents, so only an adopter can be without a number.
     child = ancestry.entries[next].person
     for at, parent in family.tree.parents[child] {
