@@ -29,8 +29,8 @@ pub type Block =
 // A cross-reference is for a child who was given their number under another parent.
 pub data Child { number: Int, text: Text, is_cross_reference: Bool }
 
-// In the ancestors' part, this stands in for a life that's told elsewhere. `see` is as in "see No.
-// 2".
+// In the ancestors' part, this stands in for a life that's told elsewhere. `see` has the words of
+// the link, as in "see No. 2".
 pub data Pointer { text: Text, see: Text, target: Target }
 
 type Composer {
