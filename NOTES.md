@@ -1,9 +1,13 @@
 # Notes
 
 ## Open questions
-- An ancestor who has a partner's sketch gets only a pointer, as the ticket says. A partner's sketch
-  has no partnerships, so that ancestor's marriage to someone who is neither a descendant nor an
-  ancestor with a new sketch is told nowhere. Should the pointer's entry tell it?
+- The ticket has a sharing edition print every public note, but rule 3 says that it never gives the
+  birth date of anyone who may be living. Rule 3 is kept, so a public note that may give one is
+  left out and reported. The words can't be understood, so that takes "He retired in 1994" too, if
+  someone living was born that year. Should marking a note public overrule rule 3?
+- "He had a twin sister" is printed beside a dead man's birth date, however recent, if the file
+  gives him no sister or brother who may be that twin and may be living. A twin who isn't in the
+  file may be living too. Should the note be left out for her sake?
 
 ## Rules that must always hold
 1. Every descendant gets one "No." and one full entry. Someone who descends through two lines is
@@ -23,8 +27,11 @@
     never tells one again.
 12. The ancestors' part gives away nothing that a sharing edition withholds, and prints no doubtful
     date as exact.
+13. A family edition is the same whether or not a note is marked public.
+14. Marking a note public changes nothing in a sharing edition's pages but that note.
 
 ## Other rules
+- A `public note:` is typed as a `note:` is, and all three kinds of note keep the file's order.
 - Adopted children are descendants, and are marked as adopted.
 - Someone with two lines of descent is numbered in the shorter, or else under the parent with the
   lower number.
@@ -45,6 +52,9 @@
   others share one. An ancestor who has a sketch already gets "see No. 2", or for a partner "see
   under No. 2", the first entry with their sketch. Any other gets a sketch with their partnerships,
   and nothing after it. A number that its person doesn't own gets "see A8".
+- A "see under" goes on to tell each of the ancestor's partnerships that no sketch tells, as an
+  ancestor's sketch would. If both partners have a "see under", both tell it. For the name list, it
+  counts as a sketch that names those partners.
 - A name in an ancestor's sketch has its "No.", or else any number that the person owns.
 - In the name list, an ancestor's row ends with the number that they own, which replaces "at the
   front". Someone with no number of either kind gets the ancestors' sketches that name them, as in
@@ -69,12 +79,23 @@
   125 years ago, by the year in UTC. Neither "died: after 1990" nor "died: unknown" is a recorded
   death.
 - For anyone who may be living, a sharing edition also withholds the birthplace, the date and place
-  of an adoption, a "died: after", and all notes.
+  of an adoption, a "died: after", and all notes but the public ones.
 - It leaves out the title, or anyone's note or occupation, if it has the birth year of someone who
   may be living, in full or as in '90 and 3/5/90, or their birthday without a year, as in "3 May".
-  It also does so if the text speaks of a birth ("born", "birthday", "twin" and the like), unless
-  it gives a year, and all its dates are in full and over 125 years ago. A place is left out by the
-  same rules, with the event's date as its year.
+  That goes for a public note too. It leaves out the others if the text speaks of a birth ("born",
+  "birthday", "twin" and the like), unless it gives a year, and all its dates are in full and over
+  125 years ago. A place is left out by the same rules, with the event's date as its year.
+- A public note may speak of a birth. It's then left out only if it may date that of someone living:
+  - It has a date, other than a full year over 125 years ago or the birth date that's printed for
+    its own person. That date is no exception if it's within 125 years and the note says "twin" or
+    "triplet".
+  - It names a day such as Christmas Day, and its person may be living, or that's the birthday of
+    someone who may be.
+  - It says "twin" or "triplet", and of its person and a brother or sister, one may be living and
+    may have been born on the birth date that's printed for the other.
+  - It says "birth", "childbirth" or "childbed", and of its person and a child or parent, the child
+    may be living and may have been born on the date of death that's printed for a parent who isn't
+    male.
 - It withholds a date of birth, death or adoption that names the birth year of a child, brother or
   sister who may be living, even with "about" or "after", and even if they're so by adoption. It
   may be a twin's, or that of a death from childbirth.
