@@ -67,7 +67,7 @@ pub fn for_sharing(whole: Family, this_year: Int) -> Edition {
 // Unless someone is known to be dead, nothing is left that would date their birth. Nobody's
 // private notes are left.
 spec fn is_safe_to_share(shared: Person, known: Person, this_year: Int) -> Bool {
-  (every note in shared.notes { not note.is_private })
+  (every note in shared.notes { note.mark is not :private })
     and (is_known_dead(known, this_year)
       or (shared.birth.date is none
         and shared.birth.place is none
@@ -204,7 +204,7 @@ fn shared_facts(person: Person, this_year: Int, secret: Set<Clue>, giveaways: [D
     partnerships,
     occupations,
     notes: person.notes.filter(
-      note => not note.is_private and not is_telling(note.text, secret, since)
+      note => note.mark is not :private and not is_telling(note.text, secret, since)
     ),
   }
 }
@@ -354,7 +354,7 @@ spec fn is_kept_or_listed(known: Person, shared: Person, lines: [Int]) -> Bool {
     if has_event(known, event) { has_event(shared, event) or lines.has(event.line) }
   })
     and every note in known.occupations + known.notes {
-      note.is_private or (shared.occupations + shared.notes).has(note) or lines.has(note.line)
+      note.mark is :private or (shared.occupations + shared.notes).has(note) or lines.has(note.line)
     }
 }
 
@@ -370,7 +370,7 @@ fn lines_lost(known: Person, shared: Person, this_year: Int) -> List<Int> {
 
   kept_notes = Set.of(shared.occupations + shared.notes)
   kept_events = Set.of(all_events(shared))
-  notes = (known.occupations + known.notes).filter(note => not note.is_private)
+  notes = (known.occupations + known.notes).filter(note => note.mark is not :private)
   events = if may_be_living(known, this_year) {
     partnership_events(known)
   } else {

@@ -17,7 +17,10 @@ pub data Adoption { line: Int, parents: List<Id>, event: Event }
 
 pub data Partnership { line: Int, partner: Id, is_marriage: Bool, start: Event, end: Event? }
 
-pub data Note { line: Int, text: Text, is_private: Bool = false }
+// Only a sharing edition tells these apart.
+pub type Mark = unmarked | private | public
+
+pub data Note { line: Int, text: Text, mark: Mark = :unmarked }
 
 pub data Person {
   line: Int,

@@ -6,7 +6,7 @@ import ./clues
 import ./dates
 import ./doubts
 import ./events
-import ./family { Adoption, Event, Family, Note, Partnership, Person, Sex }
+import ./family { Adoption, Event, Family, Mark, Note, Partnership, Person, Sex }
 import ./names { Name }
 import ./outline { Label, Mistake, Record }
 import ./tree { Id, Parent, Tree }
@@ -107,7 +107,7 @@ fn Loader.add_person(edit self, record: Record) {
     birth,
     death: @death(record),
     occupations: notes_under(record, [:occupation]),
-    notes: notes_under(record, [:note, :private_note]),
+    notes: notes_under(record, [:note, :private_note, :public_note]),
   }
 
   @people.push(person)
@@ -117,11 +117,13 @@ fn Loader.add_person(edit self, record: Record) {
 fn notes_under(record: Record, labels: [Label]) -> List<Note> {
   record.fields
     .filter(field => labels.has(field.label) and not field.value.is_empty())
-    .map(field => Note {
-      line: field.line,
-      text: field.value,
-      is_private: field.label is :private_note,
-    })
+    .map(field => Note { line: field.line, text: field.value, mark: mark_of(field.label) })
+}
+
+table mark_of(label: Label) -> Mark {
+  :private_note => :private
+  :public_note  => :public
+  else          => :unmarked
 }
 
 fn Loader.name(edit self, record: Record, birth: Event) -> Name? {

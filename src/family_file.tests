@@ -47,11 +47,37 @@ test "people are linked wherever they are in the file, with undated children las
   expect di.sex is :female
     and di.birth.date == dates.parse("about 1876")
     and di.death == Event { line: 13 }
-  expect di.notes == [Note { line: 16, text: "Snored.", is_private: true }]
+  expect di.notes == [Note { line: 16, text: "Snored.", mark: :private }]
   expect family.people[4].partnerships
     is [Partnership { partner: 3, is_marriage: true, end: some(_), .. }]
   expect family.people[0].partnerships
     is [Partnership { partner: 1, is_marriage: false, end: none, .. }]
+}
+
+test "all three kinds of note keep the file's order, and a blank one isn't given" {
+  notes =
+    "public note: A\n  b.\nprivate note: C.\npublic note:\nnote: D.\nPublic Note:\n  E #1 # f."
+  expect read("person a\nname: A\n{notes}", today).people[0].notes == [
+    Note { line: 3, text: "A b.", mark: :public },
+    Note { line: 5, text: "C.", mark: :private },
+    Note { line: 7, text: "D." },
+    Note { line: 8, text: "E #1 # f.", mark: :public },
+  ]
+}
+
+test "a public note is a mistake just where a note would be" {
+  (file, line) = each(
+    ("_: Sang.\nperson a\nname: A", 1),
+    ("person a\nname: A\nperson b\nname: B\nmarriage a b\n_: It rained.", 6),
+    ("person a\nname: A\nperson b\nname: B\npartnership a b\n_:", 6),
+    ("person a\nname: A\nperson b\nname: B\nadoption a by b\n_: It rained.", 6),
+    ("person a\nname: A\nprivate note: Snored.\n  _: Sang.", 4),
+    ("person a\nname: A\n_: Sang.\n  private note: Snored.", 4),
+    ("person a\nname: A\n_: Lived at\n  #12 Mill Lane", 4),
+  )
+  found = mistakes_in(file.replace("_", "public note"))
+  expect found.size == 1 and found[0].starts_with("{line}: ")
+  expect [found[0].replace("public note", "note")] == mistakes_in(file.replace("_", "note"))
 }
 
 test "each kind of mistake is reported on its own line" {

@@ -96,6 +96,35 @@ test "with --ancestors, the owner's sample books are printed exactly" with scena
   })
 }
 
+test "a family edition prints a public note as it does a note" with scenarios {
+  with_tool(() => {
+    label = each("public note", "note")
+    write_file("f", golden_text("public_notes.family").replace("public note", label))
+    expect run_command("book f --for lucy --from tom --ancestors")
+      == CommandResult { stdout: golden_text("public_notes.book") }
+  })
+}
+
+test "a misplaced public note makes no book" with scenarios {
+  with_tool(() => {
+    (rest, options, error) = each(
+      (
+        "\nperson mia\n  name: Mia Roe\n\nmarriage tom and mia\n  public note: It rained all day.\n",
+        "",
+        "f:8: \"public note\" doesn't belong under \"marriage\"",
+      ),
+      (
+        "  public note: He keeps bees.\n    private note: He is afraid of them.\n",
+        "--share",
+        "f:4: this looks like a field",
+      ),
+    )
+    write_file("f", "person tom\n  name: Tom Lee\n{rest}")
+    result = run_command("book f --for tom {options}")
+    expect result.exit_code == 1 and result.stdout == "" and result.stderr.starts_with(error)
+  })
+}
+
 test "books takes --ancestors after its other options" with scenarios {
   with_tool(() => {
     write_file("f", golden_text("both_sides.family"))

@@ -15,6 +15,7 @@ pub table Label | text: Str      | belongs_in: Kind? | can_repeat: Bool {
   occupation    | "occupation"   | :person           | true
   note          | "note"         | :person           | true
   private_note  | "private note" | :person           | true
+  public_note   | "public note"  | :person           | true
   married       | "married"      | :marriage         | false
   divorced      | "divorced"     | :marriage         | false
   began         | "began"        | :partnership      | false
@@ -82,7 +83,7 @@ fn Outline.add_line(edit self, line: Int, bytes: [u8], note_indent: Int?) -> Int
 
     // The field is kept even if it's refused, so that a name isn't also reported as missing.
     @add_field(Field { line, label, value: given.trim() })
-    is_note = label is :note | :private_note
+    is_note = label is :note | :private_note | :public_note
     if not is_note and given.words().any(word => starts_comment(word)) {
       fail Refusal { message: "a comment needs a line of its own" }
     }

@@ -40,7 +40,7 @@ test "a note goes on over lines that are indented deeper, and ends at the next f
 }
 
 test "a record that's indented under a note is reported, and isn't made part of it" {
-  label = each("note", "private note")
+  label = each("note", "private note", "public note")
   heading = each(
     "person b",
     "Person Zoë2  # her sister",
@@ -74,7 +74,8 @@ fn Piece.typed(self) -> Text {
 test "whatever is indented under a note is all in that note, or is reported" (
   lines: [(Piece, List<Piece>); 2],
 ) {
-  (label, indent) = (each(Label.note, Label.private_note), each("    ", "\t", "\u{a0}\u{a0}\u{a0}"))
+  label = each(Label.note, Label.private_note, Label.public_note)
+  indent = each("    ", "\t", "\u{a0}\u{a0}\u{a0}")
   texts =
     lines.map(((first, rest)) => "{first.typed()} {rest.map(piece => piece.typed()).join(" ")}")
   var mistakes = List<Mistake>()
@@ -139,7 +140,7 @@ test "what looks like a line or a comment of its own is read as one, or is repor
   expect not mistakes.is_empty() or outline.records.last()?.subject == "b"
 
   // A note is printed as it's typed.
-  if label is :note | :private_note { return }
+  if label is :note | :private_note | :public_note { return }
   expect mistakes_in("{start}{label.text}: x{each(" # y", "\t#y", " #")}").size == 1
 }
 

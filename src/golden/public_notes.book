@@ -1,0 +1,80 @@
+========================================================================
+
+                            A FAMILY HISTORY
+
+                       The descendants of Tom Lee
+                          A book for Lucy Lee
+                    Family edition, not for sharing
+
+========================================================================
+
+
+HOW TO READ THIS BOOK
+---------------------
+
+Each descendant has one number and one entry, a generation at a time.
+Someone who descends through two lines is numbered in the first, and the
+other refers you there. A date with "about", "before", "after" or
+"between" isn't known exactly. You are No. 2.
+
+Your ancestors have numbers of their own, and you are A1. Double a
+number to find that person's father, and add one for their mother.
+
+
+YOUR FAMILY TREE
+----------------
+
+      Each branch leads to a parent:
+        2. Lucy Lee (b. 1994)
+        ├─ 1. Tom Lee (b. 1961)
+        └─ Mia Roe (b. 1963)
+           └─ Raj Roe (b. 1938)
+
+
+THE FIRST GENERATION
+--------------------
+
+1.    Tom Lee is your father. He was born on 2 June 1961 in York. Tom
+      married Mia Roe in 1988 in York. He has walked the Pennine Way
+      twice.
+
+      Mia Roe is your mother. She was born in 1963, the daughter of Raj
+      Roe. She grows dahlias.
+
+      Child of Tom Lee and Mia Roe:
+         2. Lucy Lee (b. 1994)
+
+
+THE SECOND GENERATION
+---------------------
+
+2.    Lucy Lee is you. She was born on 3 May 1994 in Hull, the daughter
+      of Tom Lee (No. 1) and Mia Roe. She worked as a teacher. She plays
+      the cello. She failed her driving test. She lives over a bakery.
+      Her cat is called Moth.
+
+
+YOUR PARENTS
+------------
+
+A2.   Tom Lee is your father: see No. 1.
+
+A3.   Mia Roe is your mother: see under No. 1.
+
+
+YOUR GRANDPARENTS
+-----------------
+
+A6.   Raj Roe is your grandfather. He was born in 1938 in Pune. He is
+      hard of hearing. He keeps bees.
+
+
+LIST OF NAMES
+-------------
+
+The numbers are those of entries, and not of pages.
+
+Lee, Lucy (b. 1994), you: No. 2
+Lee, Tom (b. 1961), your father: No. 1; A2
+Roe, Mia (b. 1963), your mother: under No. 1, 2; A3
+Roe, Raj (b. 1938), your grandfather: under No. 1; A6
