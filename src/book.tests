@@ -220,7 +220,8 @@ fn Gossip.family(self, first: Birth) -> Family {
     by_birth = parents.filter(parent => parent.link is :birth).map(parent => "p{parent.id}")
     jobs = "occupation: cook; occupation: nurse from {secret}"
     notes = "note: Met P8 on {secret}.; private note: P8 is {this_year - first.year}."
-    rows.push("P{id}; {life}; parents: {by_birth.join(" ")}; {jobs}; {notes}")
+    public = "public note: Saw P8 on {secret}.; public note: Sold baby linen."
+    rows.push("P{id}; {life}; parents: {by_birth.join(" ")}; {jobs}; {notes}; {public}")
     for parent in parents.filter(parent => parent.link is :adoption) {
       rows.push("adoption p{id} by p{parent.id}; adopted: {adopted}")
     }
@@ -263,7 +264,7 @@ test "nor do the births of the living show through any other fact, as text or as
   expect html == web_page.render(other)
 
   // What's harmless is still there.
-  expect html.contains("worked as a cook.")
+  expect html.contains("worked as a cook.") and html.contains("Sold baby linen.")
   if founder < gossip.first_living {
     expect html.contains("born in {1920 + founder * 10} in Hull") and html.contains("Kept bees.")
   }
@@ -282,6 +283,8 @@ test "a recent birth that's told of in free text isn't shared, whatever the file
     "title: {text}",
     "Top; born: {in_place}; died: 2020 {in_place}; note: {text}; occupation: nurse of {text}",
     "Ann; parents: top; born: {each("", "about 2000")}; occupation: nurse of {text}",
+    "Bo; parents: top; public note: {text}",
+    "Cy; parents: top; died: yes; public note: {text}",
     "adoption top by al; adopted: {in_place}",
     "marriage top al; married: {in_place}; divorced: {in_place}",
     "Al",

@@ -70,6 +70,48 @@ pub fn may_tell_of_birth_since(text: Str, year: Int) -> Bool {
   found.is_empty() or not found.all(clue => clue is :year(named) and named < year)
 }
 
+// Whether the text speaks of a birth, and has a date that's neither a full year before `year` nor
+// the `known` birth date of the person that it's about.
+pub fn may_date_birth_since(text: Str, year: Int, known: Date?) -> Bool {
+  if not speaks_of_birth(tokens_in(text)) { return false }
+
+  // Their own date is their twin's too.
+  var own = List<Clue>()
+  if known is some(born) and (born.is_certainly_before_year(year) or not speaks_of_twin(text)) {
+    own = to_date(born)
+  }
+
+  not in_text(text).all(clue => own.has(clue) or (clue is :year(named) and named < year))
+}
+
+// The days that a text about a birth calls by name, as in "born on Christmas Day".
+pub fn named_birthdays(text: Str) -> List<Clue> {
+  if not speaks_of_birth(tokens_in(text)) { return [] }
+  plain = text.lower_ascii().replace("’", "").replace("'", "")
+  named_days
+    .filter(((name, _, _)) => plain.contains(name))
+    .map(((_, month, day)) => Clue.birthday(month, day))
+}
+
+const named_days: [(Str, Int, Int); 9] = [
+  ("new years day", 1, 1),
+  ("valentines day", 2, 14),
+  ("leap day", 2, 29),
+  ("halloween", 10, 31),
+  ("christmas eve", 12, 24),
+  ("christmas day", 12, 25),
+  ("on christmas", 12, 25),
+  ("boxing day", 12, 26),
+  ("new years eve", 12, 31),
+]
+
+fn speaks_of_twin(text: Str) -> Bool { has_word(text, ["twin", "twins", "triplet", "triplets"]) }
+
+fn has_word(text: Str, words: [Str]) -> Bool {
+  plain = text.lower_ascii()
+  plain.bytes.chunks_by(byte => kind_of(byte)).any(run => words.any(word => word.bytes == run))
+}
+
 fn speaks_of_birth(tokens: [Token]) -> Bool {
   for at, token in tokens {
     if token is :birth_word { return true }

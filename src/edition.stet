@@ -3,7 +3,7 @@
 import time
 import ./clues { Clue }
 import ./dates { Date }
-import ./family { Adoption, Event, Family, Partnership, Person, longest_life_years }
+import ./family { Adoption, Event, Family, Note, Partnership, Person, longest_life_years }
 import ./tree { Id, Parent, Tree, has_parent }
 
 pub type Edition { pub readonly family: Family, pub readonly is_for_sharing: Bool }
@@ -64,15 +64,15 @@ pub fn for_sharing(whole: Family, this_year: Int) -> Edition {
   Edition { family: Family { ..whole, title, people }, is_for_sharing: true }
 }
 
-// Unless someone is known to be dead, nothing is left that would date their birth. Nobody's
-// private notes are left.
+// Unless someone is known to be dead, nothing is left that would date their birth, and only their
+// public notes are. Nobody's private notes are left.
 spec fn is_safe_to_share(shared: Person, known: Person, this_year: Int) -> Bool {
   (every note in shared.notes { note.mark is not :private })
     and (is_known_dead(known, this_year)
       or (shared.birth.date is none
         and shared.birth.place is none
         and shared.death is none
-        and shared.notes.size == 0
+        and (every note in shared.notes { note.mark is :public })
         and every adoption in shared.adoptions { adoption.event == Event {} }))
 }
 
@@ -189,13 +189,16 @@ fn shared_facts(person: Person, this_year: Int, secret: Set<Clue>, giveaways: [D
       adoptions,
       partnerships,
       occupations,
-      notes: [],
+      notes: person.notes.filter(
+        note => note.mark is :public and not may_give_birth_date(note, none, true, secret, since)
+      ),
     }
   }
 
+  birth = without(person.birth, secret, since, giveaways)
   Person {
     ..person,
-    birth: without(person.birth, secret, since, giveaways),
+    birth,
     death: person.death.map(death => without(death, secret, since, giveaways)),
     adoptions: person.adoptions.map(adoption => Adoption {
       ..adoption,
@@ -203,9 +206,11 @@ fn shared_facts(person: Person, this_year: Int, secret: Set<Clue>, giveaways: [D
     }),
     partnerships,
     occupations,
-    notes: person.notes.filter(
-      note => note.mark is not :private and not is_telling(note.text, secret, since)
-    ),
+    notes: person.notes.filter(note => match note.mark {
+      :private => false
+      :unmarked => not is_telling(note.text, secret, since)
+      :public => not may_give_birth_date(note, birth.date, false, secret, since)
+    }),
   }
 }
 
@@ -221,6 +226,20 @@ spec fn is_place_harmless(event: Event, secret: Set<Clue>, this_year: Int) -> Bo
 // even if no `born:` does.
 fn is_telling(text: Str, secret: Set<Clue>, since: Int) -> Bool {
   mentions_any(text, secret) or clues.may_tell_of_birth_since(text, since)
+}
+
+// A public note may speak of a birth, so long as it doesn't date that of anyone who may be living.
+// `born` is the birth date that the edition prints for the note's own person.
+fn may_give_birth_date(
+  note: Note,
+  born: Date?,
+  is_living: Bool,
+  secret: Set<Clue>,
+  since: Int,
+) -> Bool {
+  mentions_any(note.text, secret)
+    or clues.may_date_birth_since(note.text, since, born)
+    or clues.named_birthdays(note.text).any(day => is_living or secret.has(day))
 }
 
 fn mentions_any(text: Str, secret: Set<Clue>) -> Bool {

@@ -159,3 +159,62 @@ test "what's said of births long ago is kept" {
   ])
   expect for_sharing(family, this_year).family.people[..2] == family.people[..2]
 }
+
+// Whether the first person's public note is shared. It has to be reported just if it isn't.
+fn shares_public(note: Str, rows: [Str]) -> Bool {
+  first = "{rows[0]}; public note: {note}"
+  whole = family_of([first[..]] + rows[1..])
+  shared = for_sharing(whole, this_year)
+  is_shared = shared.family.people[0].notes == whole.people[0].notes
+  expect shared.lines_left_out(whole, this_year).has(whole.people[0].notes[0].line) != is_shared
+  is_shared
+}
+
+test "a public note that dates no birth is shared, whoever it's about" {
+  life = each("Al", "Al; born: 1962", "Al; died: 1920", "Al; born: 3 June 1930; died: 2000")
+  note = each(
+    "He may have had a twin sister.",
+    "He was born in a taxi.",
+    "He never forgets a birthday.",
+    "He married on 4 June 1985.",
+    "He swims on Christmas Day.",
+    "His grandmother was born in 1850.",
+  )
+  expect shares_public(note, [life, "Ann; born: 3 May 1990"])
+}
+
+test "a public note with a clue to a living person's birth isn't, whoever it's about" {
+  note =
+    each("Came on 3 May 1990.", "Came on 3/5/90.", "Cake on May 3rd.", "New in '90.", "19900503")
+  expect not shares_public(note, ["Ann; born: 3 May 1990"])
+  expect not shares_public(note, [each("Al", "Al; born: 1850"), "Ann; born: 3 May 1990"])
+}
+
+test "nor is one that dates a birth which the file doesn't" {
+  note = each("Ann was born on 4 June 1992.", "Ann (b. 4/6/92) sings.", "Ann's birthday is 4 June.")
+  ann = each("Ann", "Ann; born: about 1990")
+  expect not shares_public(note, [ann])
+  expect not shares_public(note, [each("Al", "Al; born: 3 May 1930; died: 2000"), ann])
+}
+
+test "a public note may repeat the birth date that's printed for the dead, but not for a twin" {
+  al = "Al; born: 3 May 1930; died: 2000"
+  expect shares_public(each("Born in the flood of 1930.", "His birthday was 3 May."), [al])
+  expect not shares_public("He and his twin were born in 1930.", [al])
+  expect shares_public("He and his twin were born on 3 May.", ["Al; born: 3 May 1850"])
+
+  // His own date is withheld here, for his sister's sake.
+  expect not shares_public("Born on 3 May.", [
+    "{al}; parents: ma",
+    "Ma",
+    "Bo; born: 1930; parents: ma",
+  ])
+}
+
+test "a public note can't give a living person's birthday by the day's name" {
+  (day, date) = each(("Christmas Day", "25 December"), ("New Year’s Eve", "31 December"))
+  note = "The baby came on {day}."
+  expect not shares_public(note, [each("Ann", "Ann; born: 1990")])
+  expect not shares_public(note, ["Al; died: 2000", "Ann; born: {date} 1990"])
+  expect shares_public(note, ["Al; born: 1850", "Ann; born: 3 May 1990"])
+}

@@ -279,6 +279,35 @@ test "each line that's left out is reported once, in order, by book and by books
   })
 }
 
+test "--share prints the public notes of the living and the dead, and reports the others"
+    with scenarios {
+  with_tool(() => {
+    (name, options, lines): (Str, Str, List<Int>) = each(
+      ("twin_sister", "--for tom", [7]),
+      ("public_notes", "--for lucy --from tom --ancestors", [18, 32]),
+    )
+    write_file("f", golden_text("{name}.family"))
+    expect run_command("book f {options} --share")
+      == CommandResult { stdout: golden_text("{name}.shared.book"), stderr: left_out(lines) }
+  })
+}
+
+test "books prints public notes too, but reports one that has a living person's birth date"
+    with scenarios {
+  with_tool(() => {
+    (format, ending) = each(("text", "txt"), ("html", "html"))
+    write_file("f", golden_text("public_notes.family") + "  public note: She came on 3 May 1994.")
+    expect run_command(
+      "books f --grandchildren-of raj --into out --from tom --ancestors --share --format {format}"
+    ) == CommandResult { stdout: "lucy.shared.{ending}\n", stderr: left_out([18, 32, 35]) }
+    page = (read_file("out/lucy.shared.{ending}") else panic("it's saved")).words().list().join(" ")
+    expect ["cello. Her cat", "She grows dahlias.", "He keeps bees."].all(
+      note => page.contains(note)
+    )
+    expect not ["1994", "bakery", "driving", "hearing"].any(word => page.contains(word))
+  })
+}
+
 test "a parent who is too old or too young makes no book" with scenarios {
   with_tool(() => {
     (sex, parent, child, gap) = each(
