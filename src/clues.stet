@@ -105,7 +105,13 @@ const named_days: [(Str, Int, Int); 9] = [
   ("new years eve", 12, 31),
 ]
 
-fn speaks_of_twin(text: Str) -> Bool { has_word(text, ["twin", "twins", "triplet", "triplets"]) }
+pub fn speaks_of_twin(text: Str) -> Bool {
+  has_word(text, ["twin", "twins", "triplet", "triplets"])
+}
+
+pub fn speaks_of_childbirth(text: Str) -> Bool {
+  has_word(text, ["birth", "childbirth", "childbed"])
+}
 
 fn has_word(text: Str, words: [Str]) -> Bool {
   plain = text.lower_ascii()

@@ -146,10 +146,21 @@ fn Secrets.share(self, whole: Family, id: Id, this_year: Int) -> Person {
   claim every clue in @clues { life_lacks(result, clue) }
   claim @are_kept_by(result, whole.tree, id)
 
-  shared_facts(whole.people[id], this_year, @clues, @dates_in_family_of(whole, id))
+  tied = whole.people[id].notes.filter(
+    note => note.mark is :public and @ties_birth_to_date(whole, id, note.text, this_year)
+  )
+
+  shared_facts(whole.people[id], this_year, @clues, @dates_in_family_of(whole, id), tied)
 }
 
-fn shared_facts(person: Person, this_year: Int, secret: Set<Clue>, giveaways: [Date]) -> Person {
+// `giveaways` and `tied` are the dates and the public notes that the person's relatives rule out.
+fn shared_facts(
+  person: Person,
+  this_year: Int,
+  secret: Set<Clue>,
+  giveaways: [Date],
+  tied: [Note],
+) -> Person {
   claim is_safe_to_share(result, person, this_year)
   claim every clue in secret { life_lacks(result, clue) }
   claim result.birth.date is none or result.birth.date == person.birth.date
@@ -178,6 +189,7 @@ fn shared_facts(person: Person, this_year: Int, secret: Set<Clue>, giveaways: [D
     end: partnership.end.map(end => without(end, secret, since, [])),
   })
 
+  notes = person.notes.filter(note => not tied.has(note))
   if may_be_living(person, this_year) {
     // An adoption is often within weeks of the birth. The only death that they can have is "after"
     // they were last heard of, which may be the day that they, or their child, were born.
@@ -189,7 +201,7 @@ fn shared_facts(person: Person, this_year: Int, secret: Set<Clue>, giveaways: [D
       adoptions,
       partnerships,
       occupations,
-      notes: person.notes.filter(
+      notes: notes.filter(
         note => note.mark is :public and not may_give_birth_date(note, none, true, secret, since)
       ),
     }
@@ -206,7 +218,7 @@ fn shared_facts(person: Person, this_year: Int, secret: Set<Clue>, giveaways: [D
     }),
     partnerships,
     occupations,
-    notes: person.notes.filter(note => match note.mark {
+    notes: notes.filter(note => match note.mark {
       :private => false
       :unmarked => not is_telling(note.text, secret, since)
       :public => not may_give_birth_date(note, birth.date, false, secret, since)
@@ -327,6 +339,49 @@ fn Secrets.dates_in_family_of(self, whole: Family, id: Id) -> List<Date> {
     date => date.periods()
       .any(period => household.any(parent => @years_by_parent.has((parent, period.year))))
   )
+}
+
+// Whether a note about `id` may say that someone living was born on a date that's printed, as their
+// twin's birth or their mother's death. That date stays, since a note mustn't change anything else.
+fn Secrets.ties_birth_to_date(self, whole: Family, id: Id, text: Str, this_year: Int) -> Bool {
+  parents = whole.tree.parents[id].map(parent => parent.id)
+  if clues.speaks_of_twin(text) {
+    for other in parents.flat_map(parent => copy whole.tree.children[parent]) {
+      for (child, twin) in [(id, other), (other, id)] {
+        born = whole.people[twin].birth.date else continue
+        if @may_show_birth(whole, child, twin, born, this_year) { return true }
+      }
+    }
+  }
+
+  if not clues.speaks_of_childbirth(text) { return false }
+  pairs = parents.map(parent => (id, parent)) + whole.tree.children[id].map(child => (child, id))
+  pairs.any(((child, parent)) => {
+    whole.people[parent].sex is not :male
+      and whole.people[parent].death?.date is some(died)
+      and @may_show_birth(whole, child, parent, died, this_year)
+  })
+}
+
+// Whether the child may be living, and may have been born on this date of a relative's, which the
+// edition prints.
+fn Secrets.may_show_birth(
+  self,
+  whole: Family,
+  child: Id,
+  relative: Id,
+  date: Date,
+  this_year: Int,
+) -> Bool {
+  if whole.people[child].birth.date is some(born)
+      and (born.is_certainly_before(date) or date.is_certainly_before(born)) {
+    return false
+  }
+
+  may_be_living(whole.people[child], this_year)
+    and not date.is_certainly_before_year(this_year - longest_life_years)
+    and not may_be_living(whole.people[relative], this_year)
+    and not @dates_in_family_of(whole, relative).has(date)
 }
 
 spec fn Secrets.is_family_birth(self, tree: Tree, id: Id, date: Date) -> Bool {

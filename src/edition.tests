@@ -218,3 +218,34 @@ test "a public note can't give a living person's birthday by the day's name" {
   expect not shares_public(note, ["Al; died: 2000", "Ann; born: {date} 1990"])
   expect shares_public(note, ["Al; born: 1850", "Ann; born: 3 May 1990"])
 }
+
+test "a public note can't tie a living person to the birth date that's printed for their twin" {
+  (al, ann, is_shared) = each(
+    ("born: 3 May 1950; died: 2000", "born:", false),
+    ("born: 3 May 1950; died: 2000", "born: about 1952", false),
+    ("born: 3 May 1950; died: 2000", "born: 1952", true),
+    ("born: 3 May 1950; died: 2000", "born: 3 May 1950", true),  // His date is withheld instead.
+    ("born: 3 May 1950; died: 2000", "died: yes", true),
+    ("born: 3 May 1950", "born:", true),
+    ("born: 3 May 1850; died: 1920", "born:", true),
+  )
+  (brother, sister) = ("Al; parents: ma; {al}", "Ann; parents: ma; {ann}")
+  expect shares_public("He had a twin sister.", [brother, sister, "Ma"]) == is_shared
+  expect shares_public("She is Al's twin.", [sister, brother, "Ma"]) == is_shared
+  expect shares_public("He was born in a taxi.", [brother, sister, "Ma"])
+}
+
+test "nor to the date of their mother's death" {
+  (ma, born, is_shared) = each(
+    ("Ma f; died: 3 May 1990", "", false),
+    ("Ma; died: 3 May 1990", "about 1988", false),
+    ("Ma f; died: 3 May 1990", "1980", true),
+    ("Ma f; died: 3 May 1990", "3 May 1990", true),  // Her date is withheld instead.
+    ("Ma f; died: 3 May 1890", "", true),
+    ("Ma m; died: 3 May 1990", "", true),
+  )
+  ann = "Ann; parents: ma; born: {born}"
+  expect shares_public("She died in childbirth.", [ma, ann]) == is_shared
+  expect shares_public("Her mother died giving birth to her.", [ann, ma]) == is_shared
+  expect shares_public("She had a twin sister.", [ma, ann])
+}
