@@ -1,5 +1,6 @@
 import time
 import ./dates
+import ./family { Mark }
 import ./family_file
 import ./plain_text
 import ./sample_families { Clan, family_of, id_of, this_year, today }
@@ -365,6 +366,94 @@ test "a line is reported just if the page lacks some of it, apart from the lives
   }
 
   expect edition.for_sharing(family, this_year).lines_left_out(family, this_year) == lost
+}
+
+type Saying = plain | twin | childbirth | birth_year
+
+// Someone's dates and notes. Each note's words are in no other.
+data Noted { is_dead: Bool, has_birth: Bool, notes: [(Mark, Saying); 2] }
+
+fn note_text(id: Int, at: Int, saying: Saying) -> Text {
+  words = match saying {
+    :plain => "Sang"
+    :twin => "A twin"
+    :childbirth => "In childbirth"
+    :birth_year => "Came in 2000"
+  }
+
+  "{words} for N{id}x{at}."
+}
+
+fn noted_family(tangle: Tangle, lives: [Noted]) -> Family {
+  var rows = List<Text>()
+  for id, parents in tangle.tree().parents {
+    life = lives[id]
+    by_birth = parents.filter(parent => parent.link is :birth).map(parent => "p{parent.id}")
+    var row = "P{id}; parents: {by_birth.join(" ")}"
+    if life.has_birth { row.add("; born: {1920 + id * 10}") }
+    if life.is_dead { row.add("; died: 2020") }
+    for at, (mark, saying) in life.notes {
+      row.add(
+        "; {if mark is :unmarked { "" } else { "{mark.name} " }}note: {note_text(id, at, saying)}"
+      )
+    }
+
+    rows.push(row)
+  }
+
+  family_of(rows.map(row => row[..]))
+}
+
+// Both formats, with each run of spaces and line breaks as one space.
+fn pages(facts: Edition, founder: Id, reader: Id) -> Text {
+  composed = compose(facts, founder, reader, true)
+  (plain_text.render(composed) + web_page.render(composed)).words().list().join(" ")
+}
+
+test "a family edition is the same however the notes are marked" (
+  tangle: Tangle,
+  lives: [Noted; 9],
+  founder: Member,
+  reader: Member,
+) {
+  var unmarked = copy lives
+  for edit life in unmarked {
+    for edit note in life.notes { note.0 = :unmarked }
+  }
+
+  expect compose(edition.for_family(noted_family(tangle, lives)), founder, reader, true)
+    == compose(edition.for_family(noted_family(tangle, unmarked)), founder, reader, true)
+}
+
+test "marking a note public changes only that note in a sharing edition, and its report" (
+  tangle: Tangle,
+  lives: [Noted; 9],
+  founder: Member,
+  reader: Member,
+  who: Member,
+  is_first: Bool,
+) {
+  at = if is_first { 0 } else { 1 }
+  var marked = copy lives, other = copy lives
+  marked[who].notes[at].0 = :public
+  other[who].notes[at].0 = each(Mark.unmarked, Mark.private)
+  (whole, other_whole) = (noted_family(tangle, marked), noted_family(tangle, other))
+  shared = edition.for_sharing(whole, this_year)
+  other_shared = edition.for_sharing(other_whole, this_year)
+  note = whole.people[who].notes[at]
+  page = pages(shared, founder, reader)
+  expect page.replace(" {note.text}", "")
+    == pages(other_shared, founder, reader).replace(" {note.text}", "")
+
+  reports = shared.lines_left_out(whole, this_year)
+  expect reports.filter(line => line != note.line)
+    == other_shared.lines_left_out(other_whole, this_year).filter(line => line != note.line)
+
+  // Unless it's reported, it's in each sketch that has it in a family edition.
+  is_reported = reports.has(note.line)
+  in_full = pages(edition.for_family(whole), founder, reader).count(note.text)
+  expect page.count(note.text) == if is_reported { 0 } else { in_full }
+  if marked[who].notes[at].1 is :plain { expect not is_reported }
 }
 
 test "an approximate year is never printed without its doubt" {
