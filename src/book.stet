@@ -30,8 +30,8 @@ pub type Block =
 pub data Child { number: Int, text: Text, is_cross_reference: Bool }
 
 // In the ancestors' part, this stands in for a life that's told elsewhere. `see` has the words of
-// the link, as in "see No. 2".
-pub data Pointer { text: Text, see: Text, target: Target }
+// the link, as in "see No. 2", and `more` has any sentences that follow it, after a space.
+pub data Pointer { text: Text, see: Text, target: Target, more: Text = "" }
 
 type Composer {
   family: read Family,
@@ -158,7 +158,7 @@ fn Composer.ancestor(edit self, numbered: Ancestry, position: Size) -> Block {
 }
 
 // Where to look, if the book has already told the life of the ancestor at this position.
-fn Composer.pointer(self, numbered: Ancestry, position: Size) -> Pointer? {
+fn Composer.pointer(edit self, numbered: Ancestry, position: Size) -> Pointer? {
   id = numbered.entries[position].person
   person = @family.people[id]
   if numbered.position(id) != position {
@@ -172,7 +172,20 @@ fn Composer.pointer(self, numbered: Ancestry, position: Size) -> Pointer? {
   }
 
   under = try @partner_entries.get(id)
-  Pointer { text, see: "see under No. {under}", target: :descendant(under) }
+
+  // A partner's sketch has no partnerships, so one is only told if the other partner's sketch has
+  // it.
+  untold = person.partnerships.filter(link => not @tells_partnerships(link.partner, numbered))
+  written = sketch.write_partnerships(@family, @register, numbered, id, untold)
+  @mentions.add_under_ancestor(written.named, position)
+  more = if untold.is_empty() { "" } else { " {written.text}" }
+  Pointer { text, see: "see under No. {under}", target: :descendant(under), more }
+}
+
+// Whether the person has a descendant's sketch or an ancestor's. The reader's A1 has no entry.
+fn Composer.tells_partnerships(self, id: Id, numbered: Ancestry) -> Bool {
+  @register.number(id) is not none
+    or (numbered.position(id) is some(own) and own > 0 and not @partner_entries.has(id))
 }
 
 fn Composer.name_list(self, numbered: read Ancestry?) -> List<Block> {

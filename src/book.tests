@@ -524,6 +524,41 @@ test "an ancestor gets a pointer to a sketch that they have, or else a sketch" {
   ]
 }
 
+test "a \"see under\" goes on to the partnerships that no sketch tells, in order of date" {
+  rows: List<Str> = [
+    "Top m",
+    "Ma f",
+    "Pa m",
+    "Me; parents: pa ma",
+    "Al m",
+    "marriage ma top",
+    "marriage pa top",
+    "partnership ma al; began: 1990; separated: yes",
+    "marriage ma pa; married: about 1980",
+  ]
+  expect ancestors_part(rows, "me") == [
+    "YOUR PARENTS",
+    "A2.   Pa Lee is your father: see under No. 1. Pa married Ma Lee (A3)",
+    "      about 1980.",
+    "A3.   Ma Lee is your mother: see under No. 1. Ma married Pa Lee (A2)",
+    "      about 1980. Ma and Al Lee became partners in 1990. They later",
+    "      separated.",
+  ]
+}
+
+test "what a \"see under\" tells keeps a sharing edition's secrets" {
+  whole = family_of([
+    "Top",
+    "Ma",
+    "Me; parents: top ma; born: 3 May 1990",
+    "Al; born: 1961",
+    "marriage ma al; married: 1985 at 3 May Street",
+  ])
+  page = pages(edition.for_sharing(whole, this_year), 0, 2)
+  expect page.count("Ma married Al Lee in 1985.") == 2
+  expect not page.contains("3 May") and not page.contains("1961")
+}
+
 test "each generation has its heading, and a reader with only adopters has just one" {
   rows = List.filled_by(7, id => "P{id}; parents: p{id + 1}") + ["P7"]
   expect ancestors_part(rows.map(row => row[..]), "p0").filter(line => line.starts_with("YOUR"))
@@ -640,6 +675,33 @@ test "every ancestor's life is told, never again in their part, and where their 
   }
 }
 
+test "every ancestor's marriage is told, and by a pointer just if no sketch tells it" (
+  clan: Clan,
+  founder: Member,
+  reader: Member,
+) {
+  family = clan.family()
+  blocks = compose(edition.for_family(family), founder, reader, true).blocks
+  in_sketches = sketches(blocks).map(told => told.sketch).join(" ")
+  numbered = Ancestry.new(family, reader)
+  for block in blocks {
+    :pointer(label, pointer) = block else continue
+    id = numbered.entries.first_where(entry => entry.number.label() == label)?.person
+      else panic("a pointer has a number")
+    var expected = ""
+    for other in family.people[id].partnerships.map(link => link.partner) {
+      is_told =
+        [(id, other), (other, id)].any(((a, b)) => in_sketches.contains("P{a} married P{b} "))
+      if pointer.see.starts_with("see No.") { expect is_told }
+      if is_told or not pointer.see.starts_with("see under") { continue }
+      number = numbered.label(other).map(own => " ({own})") else ""
+      expected.add(" P{id} married P{other} Lee{number}.")
+    }
+
+    expect pointer.more == expected
+  }
+}
+
 test "the ancestors' part has every number but A1 in order, and leaves the rest word for word" (
   clan: Clan,
   founder: Member,
@@ -673,10 +735,16 @@ test "with the ancestors, each name's row leads to the right entries, and each l
   family = clan.family()
   composed = compose(edition.for_family(family), founder, reader, true)
   some(:names(rows)) = composed.blocks.last() else panic("the name list is last")
+
+  // What follows a pointer counts as a sketch.
+  blocks = composed.blocks.map(block => {
+    if block is :pointer(label, pointer) { Block.ancestor(label, pointer.more) } else { block }
+  })
+
   register = Register.new(family.tree, founder)
   numbered = Ancestry.new(family, reader)
   for id in 0..family.people.size {
-    naming = sketches(composed.blocks).filter(told => told.sketch.contains("P{id} Lee"))
+    naming = sketches(blocks).filter(told => told.sketch.contains("P{id} Lee"))
     var expected = naming.map(told => told.target)
     expected.dedup()
     if register.number(id) is some(number) { expected = [:descendant(number)] }

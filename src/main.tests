@@ -89,6 +89,7 @@ test "with --ancestors, the owner's sample books are printed exactly" with scena
       ("sex_not_given", "--from lucy", "sex_not_given"),
       ("adopted", "--from lucy", "adopted"),
       ("no_parents", "", "no_parents"),
+      ("first_marriage", "--from joe", "first_marriage"),
     )
     write_file("f", golden_text("{family}.family"))
     expect run_command("book f --for lucy --ancestors {options}")

@@ -42,6 +42,19 @@ pub fn write(
   writer.sketch
 }
 
+// Just these of a person's partnerships, as an ancestor's sketch would tell them.
+pub fn write_partnerships(
+  family: Family,
+  register: Register,
+  ancestry: Ancestry,
+  id: Id,
+  partnerships: [Partnership],
+) -> Sketch {
+  var writer = Writer { family, register, ancestry, person: family.people[id] }
+  for partnership in partnerships { writer.tell_partnership(partnership) }
+  writer.sketch
+}
+
 pub fn introduction(person: Person, relation: Text?) -> Text {
   name = person.name.full()
   if relation is some(phrase) { "{name} is {phrase}" } else { "{name} has no known tie to you" }

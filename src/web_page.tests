@@ -61,3 +61,10 @@ test "a long number doesn't run into the name" {
   html = render(book.compose(edition.for_family(family_of(rows.map(row => row[..]))), 0, 0, true))
   expect html.contains("<b>A512.</b>P9 Lee") and html.contains("<b>A1024.</b> P10 Lee")
 }
+
+test "what a \"see under\" goes on to tell is outside its link, and isn't taken as markup" {
+  family = family_of(["Top", "Ma", "Me; parents: top ma", "Al", "marriage ma al; married: in <i>"])
+  html = render(book.compose(edition.for_family(family), 0, 2, true))
+  expect html.contains("<a href='#n1'>see under No. 1</a>. Ma married Al Lee in &lt;i&gt;.</p>")
+  expect html.contains(": under <a href='#A3'>A3</a></li>")
+}
