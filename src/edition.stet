@@ -181,6 +181,18 @@ fn shared_facts(
     result.birth.place == person.birth.place
   }
 
+  // The living and the dead keep a public note, unless it might date a living person's birth.
+  claim every note in person.notes {
+    if note.mark is :public
+        and not tied.has(note)
+        and dates_no_birth(note.text, result.birth.date, secret, this_year) {
+      result.notes.has(note)
+    }
+  }
+
+  // No note is made up, and none is kept that a relative rules out.
+  claim every note in result.notes { person.notes.has(note) and not tied.has(note) }
+
   since = this_year - longest_life_years
   occupations = person.occupations.filter(note => not is_telling(note.text, secret, since))
   partnerships = person.partnerships.map(partnership => Partnership {
@@ -232,6 +244,13 @@ spec fn is_place_harmless(event: Event, secret: Set<Clue>, this_year: Int) -> Bo
   (every clue in secret { lacks(place, clue) })
     and ((event.date is some(date) and date.is_certainly_before_year(this_year - 125))
       or not clues.may_tell_of_birth_since(place, this_year - 125))
+}
+
+// The text has no clue, and if it speaks of a birth, has no recent date but its own person's.
+spec fn dates_no_birth(text: Str, born: Date?, secret: Set<Clue>, this_year: Int) -> Bool {
+  (every clue in secret { lacks(text, clue) })
+    and not clues.may_date_birth_since(text, this_year - 125, born)
+    and clues.named_birthdays(text).size == 0
 }
 
 // Anyone who was born in the year `since` or later may be living. Text can tell of such a birth
@@ -405,6 +424,12 @@ pub fn Edition.lines_left_out(self, whole: Family, this_year: Int) -> List<Int> 
     }
   }
 
+  // Nobody's note goes in silence, whether they're living or dead, unless it's a private one.
+  claim every id in 0..whole.people.size {
+    id < @family.people.size
+      and are_notes_kept_or_listed(whole.people[id], @family.people[id], result)
+  }
+
   var lines = List<Int>()
   if whole.title is some(title) and @family.title is none { lines.push(title.line) }
   for id, person in whole.people {
@@ -413,6 +438,11 @@ pub fn Edition.lines_left_out(self, whole: Family, this_year: Int) -> List<Int> 
         done < @family.people.size
           and is_kept_or_listed(whole.people[done], @family.people[done], lines)
       }
+    }
+
+    invariant every done in 0..id {
+      done < @family.people.size
+        and are_notes_kept_or_listed(whole.people[done], @family.people[done], lines)
     }
 
     lines.append(lines_lost(person, @family.people[id], this_year))
@@ -426,10 +456,13 @@ pub fn Edition.lines_left_out(self, whole: Family, this_year: Int) -> List<Int> 
 spec fn is_kept_or_listed(known: Person, shared: Person, lines: [Int]) -> Bool {
   (every event: Event {
     if has_event(known, event) { has_event(shared, event) or lines.has(event.line) }
-  })
-    and every note in known.occupations + known.notes {
-      note.mark is :private or (shared.occupations + shared.notes).has(note) or lines.has(note.line)
-    }
+  }) and are_notes_kept_or_listed(known, shared, lines)
+}
+
+spec fn are_notes_kept_or_listed(known: Person, shared: Person, lines: [Int]) -> Bool {
+  every note in known.occupations + known.notes {
+    note.mark is :private or (shared.occupations + shared.notes).has(note) or lines.has(note.line)
+  }
 }
 
 spec fn has_event(person: Person, event: Event) -> Bool {
@@ -441,6 +474,7 @@ spec fn has_event(person: Person, event: Event) -> Bool {
 
 fn lines_lost(known: Person, shared: Person, this_year: Int) -> List<Int> {
   claim if is_known_dead(known, this_year) { is_kept_or_listed(known, shared, result) }
+  claim are_notes_kept_or_listed(known, shared, result)
 
   kept_notes = Set.of(shared.occupations + shared.notes)
   kept_events = Set.of(all_events(shared))
