@@ -43,3 +43,21 @@ awk 'BEGIN {
 }' > full
 "$PROGRAM" book full --for p1 --ancestors --share > book
 [ "$(awk '/^A[0-9]/ && $2 == sprintf("Pat%06d", substr($1, 2))' book | wc -l)" -eq 262142 ]
+
+# 50,000 descendants, each with a public note to print and one to leave out. 2,000 ancestors have a
+# partner's sketch and another marriage, which their pointers tell.
+awk 'BEGIN {
+  for (i = 1; i <= 50000; i++) {
+    printf "person p%d\n name: Pat%06d Lee\n born: about 1950\n", i, i
+    printf " public note: A twin.\n public note: Came in 1950.\n"
+    if (i < 2001) printf " parents: p%d s%d\n", i + 1, i + 1
+    if (i > 2001) printf " parents: p%d\n", int(i / 3) + 1334
+    printf "person s%d\n name: Sam%06d Roe\nperson x%d\n name: Max%06d Coe\n", i, i, i, i
+    printf "marriage s%d x%d\n", i, i
+  }
+}' > noted
+"$PROGRAM" book noted --for p1 --from p2001 --ancestors --share --format html > book 2> err
+[ "$(grep -c 'A twin\.' book)" -eq 50000 ]
+[ "$(grep -c 'left out' err)" -eq 50000 ]
+[ "$(grep -c 'see under No.*married Max' book)" -eq 2000 ]
+if grep -m1 'in 1950' book; then exit 1; fi
