@@ -82,9 +82,10 @@
   of an adoption, a "died: after", and all notes but the public ones.
 - It leaves out the title, or anyone's note or occupation, if it has the birth year of someone who
   may be living, in full or as in '90 and 3/5/90, or their birthday without a year, as in "3 May".
-  That goes for a public note too. It leaves out the others if the text speaks of a birth ("born",
-  "birthday", "twin" and the like), unless it gives a year, and all its dates are in full and over
-  125 years ago. A place is left out by the same rules, with the event's date as its year.
+  That goes for a public note too. Any of them but a public note is also left out if it speaks of a
+  birth ("born", "birthday", "twin" and the like), unless it gives a year, and all its dates are in
+  full and over 125 years ago. A place is left out by the same rules, with the event's date as its
+  year.
 - A public note may speak of a birth. It's then left out only if it may date that of someone living:
   - It has a date, other than a full year over 125 years ago or the birth date that's printed for
     its own person. That date is no exception if it's within 125 years and the note says "twin" or
