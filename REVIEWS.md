@@ -135,3 +135,136 @@ Other words pass for a place:
 
 A mother with no `sex:` has a father's limits, so she can give birth at 85, eleven months after her
 death.
+
+## 7 January 2027, second review, at 062341b
+
+The code is as the review above saw it, so its six bugs stand, and aren't repeated here. I looked at
+relatives' names, charts, `books`, people's names, dates that are missing, and the command line.
+These were sound:
+- 3,000 random families with true but vague dates, checked by a model of my own. None was refused.
+  About 33,000 terms for relatives by birth were right, as were the charts, the exact ages, the
+  doubt in brief dates, and the default `--from`. I tried adoptions and in-laws only by hand.
+- `books` wrote a book for each grandchild, the same as `book` does. It won't save over the family
+  file, or through a link that leads out of its folder.
+- Wrong options, odd values of TZ, CR LF, UTF-16, a file given twice over, and a book as the input.
+- A note of 30,000 lines, 40,000 notes, 5,000 children, 2,000 marriages, 300,000 mistakes and a loop
+  of 200,000 ancestors each took under a second.
+
+### Bugs, worst first
+
+Each file is run as `tmp/main book FILE --for ann`, with `--share` in 1 and 2.
+
+**1. A life can last over 125 years if it has no `born:`, so a slip shares a living birthday.**
+Here 1890 is a slip for 1990.
+
+    person mum
+      name: Mum Lee
+      sex: female
+      died: 2024
+    person ann
+      name: Ann Lee
+      parents: mum
+      born: 3 May 1890
+
+It should be refused, since Mum died 134 years after giving birth. By NOTES.md a lifetime is at most
+125 years, and a birth has to be in the parent's. README.md lets a slip pass only "if no other date
+contradicts it". The program exits with 0, reports nothing, and shares "Ann was born on 3 May 1890."
+These pass too:
+- In place of Mum's `died:`, a second child with `born: 1992`, or a marriage of hers in 1988.
+- One person's own dates, as in "Ann married Tom Lee in 1790. Ann died in 1990."
+
+**2. Someone who married in 1750 counts as living, and loses facts with no report.**
+
+    person ann
+      name: Ann Lee
+      born: in Leeds
+      died: after 1760 in York
+      note: She kept bees.
+    person tom
+      name: Tom Lee
+    marriage ann and tom
+      married: 1750
+
+She was "certainly born over 125 years ago", so by README.md she's dead and keeps all these facts.
+By rule 8, any that she lost would be reported. The sketch is just "Ann Lee is you. Ann married Tom
+Lee in 1750." Lines 3 and 4 go in silence, and line 5 is reported as "it might date the birth of
+someone who may be living". It's the same for the father of someone who was born in 1730, if he has
+`born: in Leeds` or `born: after 1700`. Early ancestors are often known only in this way.
+
+**3. An undated first marriage is told after the second.**
+
+    person ann
+      name: Ann Lee
+    person tom
+      name: Tom Roe
+      died: 1899
+    person joe
+      name: Joe Booth
+    marriage ann and tom
+    marriage ann and joe
+      married: 1901
+
+Tom should come first, as he does in the file, since he was dead by 1901. The book says "Ann married
+Joe Booth in 1901. Ann married Tom Roe.", which reads as if he were her second husband. And for a
+couple with an undated `partnership`, and then a `marriage` that ended, it says "Tom married Ann Roe
+in 1950. They divorced in 1960. Tom and Ann Roe became partners." That reads as if they came together
+again, though the same book calls him "your former spouse". NOTES.md puts undated children last, but
+has no such rule for partnerships.
+
+**4. Some names are cut in the wrong place, in the sketch and in the name list.** Give Ann
+`died: 1900` and each of these names. By README.md the surname is the "last word before any `Jr.`,
+`née Smith` or final part in brackets", so each should be listed under Lee, and called Ann or John.
+
+| `name:` | The sketch says | It's listed as |
+|-|-|-|
+| Ann Lee née Smith (Nan) | Ann Lee née died in 1900. | Smith, Ann Lee née, (Nan) |
+| Ann Lee (née Smith) (Nan) | Ann Lee (née died in 1900. | Smith), Ann Lee (née, (Nan) |
+| Ann Lee Née Smith | Ann Lee Née died in 1900. | Smith, Ann Lee Née |
+| John Lee (Jack) Jr. | John Lee died in 1900. | (Jack), John Lee, Jr. |
+| John Lee jr. | John Lee died in 1900. | jr., John Lee |
+| John /Lee/, Jr. | John Lee , Jr. is you. | Lee, John, , Jr. |
+
+"Ann Lee née Smith" goes wrong too if its é is typed as e and an accent. And `name: Mrs Hartley`, for
+a wife whose own name is lost, gives "Mrs died in 1900."
+
+**5. A birth mother who joins in an adoption isn't the adopter's co-parent.** This is minor, as it
+needs a couple with no `marriage` or `partnership`.
+
+    person tom
+      name: Tom Lee
+    person sue
+      name: Sue Roe
+      note: She sang.
+    person ann
+      name: Ann Lee
+      parents: sue
+    adoption ann by sue and tom
+
+By NOTES.md a descendant's co-parent gets a sketch, and a birth parent who's named in an adoption
+counts as an adopter. Ann's sketch says "adopted by Sue Roe and Tom Lee", but Sue has no sketch, and
+the list is headed "Adopted child of Tom Lee:". A test in src/tree.tests expects this. The reverse
+happens with `adoption ann by tom` in 1940, and `adoption ann by sue` in 1950 after his death, if Sue
+isn't a birth parent. They're "Adopted child of Tom Lee and Sue Roe:", and Sue is sketched in his
+entry, as a partner would be.
+
+**6. The reader's husband loses his tie by birth, if he has one by adoption too.** This is minor. Ann
+and Tom are first cousins, her parent adopts him, and they marry. By NOTES.md, "if an adoption makes
+a closer one, both are given". He's "your husband, and your brother by adoption", with no cousin.
+
+### For the owner to decide
+
+I tried each of these. README.md or NOTES.md allows it, or the program couldn't know better.
+- A line that's indented under a dead person's `note:` is shared if it only nearly reads as a field,
+  as "Private: she drank." and "private notes: she stole." do. So is "# he drank, keep quiet" at the
+  end of a note's line.
+- "She lived at", "# 12 High Street" and "until 1920.", on three lines of a note, give "She lived at
+  until 1920." with no warning.
+- Bug 2 of the first review needs no blank line if `private note:` is indented by a tab, and the
+  "Note:" under it by eight spaces. That looks deeper in an editor whose tabs are four wide.
+- `born: 3 May 1894`, for 1994, is shared though she married in 2018, at 124. Nothing limits the age
+  at a marriage, so one at 2 passes as well. So do marrying one's own father, and being adopted by
+  someone 60 years younger.
+- `born: 3 May 1850 in Leeds +/- 2 years` is taken as exact, and gives "aged 70".
+- `cat FILE | tmp/main book /dev/stdin --for lucy -o FILE` replaces the research file with the book.
+- A note gains a full stop even after one in brackets, as in "(She hated it.).", or after a web
+  address. README.md says that it's printed as it's typed.
