@@ -24,6 +24,15 @@ for name in soft hard; do
 done
 cmp family original
 
+# So is the family file when its text comes through a pipe.
+printf 'person ann\n  name: Ann Lee\n  born: 1850\n  died: 1920\n' | tee family.txt > typed
+code=0
+cat family.txt | "$PROGRAM" book /dev/stdin --for ann -o family.txt > out 2> err || code=$?
+cmp family.txt typed
+[ $code = 2 ]
+[ ! -s out ]
+grep -q 'would overwrite' err
+
 printf 'person zoë\n name: Zoë Lee\n parents: bo\n' >> family
 "$PROGRAM" books family --grandchildren-of ann --into new/folder --format html
 grep -q 'A book for Zoë Lee' new/folder/zoë.html
