@@ -167,6 +167,27 @@ test "the family file is never overwritten" with scenarios {
   })
 }
 
+// Any file but the one that's read stands for wherever a pipe's text came from.
+test "a book replaces a file just if that doesn't hold the text that was read" with scenarios {
+  with_tool(() => {
+    (command, target) = each(
+      ("book family --for lucy -o old", "old"),
+      ("book family --for lucy --share --format html -o old", "old"),
+      ("books family --grandchildren-of nora --into .", "lucy.txt"),
+      ("books family --grandchildren-of nora --into . --share", "owen.shared.txt"),
+    )
+    research = hartley.utf8() else panic("it's text")
+    typed = each(research, "\u{feff}{research.replace("\n", "\r\n")}")
+    held = each(typed, "{typed}\n", typed.replace("Nora", "Dora"), "")
+    write_file("family", typed)
+    write_file(target, held)
+    result = run_command(command)
+    expect (read_file(target) == held) == (held == typed)
+    expect result.exit_code == if held == typed { 2 } else { 0 }
+    expect result.stderr.ends_with("would overwrite the family file\n") == (held == typed)
+  })
+}
+
 test "each kind of failure has its exit code, and writes no book" with scenarios {
   with_tool(() => {
     write_file("bad", "person a\nname: A\nborn: soon\nparents: b\n")
