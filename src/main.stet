@@ -69,11 +69,18 @@ fn local_date(now: Moment) -> time.Date {
   here.to_local(now).date
 }
 
-fn load_edition(file: cli.File, options: Options) -> Edition {
+// The family file, as it was read.
+data Source { path: Path, contents: List<u8> }
+
+fn read_source(file: cli.File) -> Source {
+  contents = io.read(file.path()) catch e { fail stop(:bad_request, "{e}") }
+  Source { path: file.path(), contents }
+}
+
+fn load_edition(file: cli.File, contents: [u8], options: Options) -> Edition {
   claim if succeeds { result.is_for_sharing == options.share }
 
   now = Clock.now()
-  contents = io.read(file.path()) catch e { fail stop(:bad_request, "{e}") }
   whole = family_file.read(contents, local_date(now)) catch mistakes {
     lines = mistakes.list.map(mistake => "{file.text()}:{mistake.line}: {mistake.message}")
     fail Stop { failure: :mistakes_in_file, message: lines.join("\n") }
@@ -112,17 +119,32 @@ fn render(composed: Book, format: Format) -> Text {
   }
 }
 
+// Only a plain file is read, since reading a pipe or a terminal would wait for input.
+fn holds(path: Path, contents: [u8]) -> Bool {
+  claim never uses files except [io.stat, io.read]
+
+  found = io.stat(path) else return false
+  found.kind is :file and found.size == contents.size and io.read(path) == contents
+}
+
 // Every book is written through here. With no `out`, it's printed.
-fn deliver(text: Str, out: Path?, source: Path) {
-  // A book is only saved to a file that was just found not to be the family file.
+fn deliver(text: Str, out: Path?, source: Source) {
+  // A book is only saved to a file that was just found not to be the family file, and not to hold
+  // its text. The text is all that's known of a file that was piped in.
   claim before io.save_or_print(target, _) {
-    target is none or (target is some(path) and io.is_same_file(path, source) returned false)
+    target is none
+      or (target is some(path)
+        and io.is_same_file(path, source.path) returned false
+        and holds(path, source.contents) returned false)
   }
 
-  claim never uses files except [io.is_same_file, io.save_or_print]
+  claim never uses files except [io.is_same_file, holds, io.save_or_print]
 
   if out is some(path) {
-    is_source = io.is_same_file(path, source) catch e { fail stop(:write_failed, "{e}") }
+    is_source = (io.is_same_file(path, source.path) or holds(path, source.contents)) catch e {
+      fail stop(:write_failed, "{e}")
+    }
+
     if is_source {
       fail stop(:bad_request, "the book would overwrite the family file")
     }
@@ -133,23 +155,29 @@ fn deliver(text: Str, out: Path?, source: Path) {
 
 fn write_one(file: cli.File, options: Options, request: OneBook) {
   claim before book.compose(facts, _, _, _) { facts.is_for_sharing == options.share }
-  claim before deliver(_, _, source) { identical(source, file.path()) }
+  claim before deliver(_, _, guarded) {
+    identical(guarded.path, file.path()) and load_edition(contents: guarded.contents) returned _
+  }
 
-  chosen = load_edition(file, options)
+  source = read_source(file)
+  chosen = load_edition(file, source.contents, options)
   reader = find_person(chosen.family, request.reader)
   founder = choose_founder(chosen.family, options, reader)
   deliver(
     render(book.compose(chosen, founder, reader, options.ancestors), options.format),
     request.out?.path(),
-    file.path(),
+    source,
   )
 }
 
 fn write_many(file: cli.File, options: Options, request: ManyBooks) {
   claim before book.compose(facts, _, _, _) { facts.is_for_sharing == options.share }
-  claim before deliver(_, _, source) { identical(source, file.path()) }
+  claim before deliver(_, _, guarded) {
+    identical(guarded.path, file.path()) and load_edition(contents: guarded.contents) returned _
+  }
 
-  chosen = load_edition(file, options)
+  source = read_source(file)
+  chosen = load_edition(file, source.contents, options)
   grandparent = find_person(chosen.family, request.grandparent)
   readers = chosen.family.tree.grandchildren(grandparent)
   if readers.is_empty() {
@@ -166,7 +194,7 @@ fn write_many(file: cli.File, options: Options, request: ManyBooks) {
     key = chosen.family.people[reader].key
     name = "{key}{mark}.{options.format.extension}"
     text = render(book.compose(chosen, founder, reader, options.ancestors), options.format)
-    deliver(text, "{folder}/{name}", file.path())
+    deliver(text, "{folder}/{name}", source)
     Console.print(name)
     if chosen.is_for_sharing and not clues.in_text(key).is_empty() {
       io.print_error("familybook: rename {name} before you share it, if that's a date of birth")

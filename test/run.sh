@@ -33,6 +33,13 @@ cmp family.txt typed
 [ ! -s out ]
 grep -q 'would overwrite' err
 
+# A book can still go to a pipe, which mustn't be read to see what it holds.
+mkfifo pipe
+timeout 20 cat pipe > out &
+timeout 20 "$PROGRAM" book family --for bo -o pipe
+wait
+cmp out book
+
 printf 'person zoë\n name: Zoë Lee\n parents: bo\n' >> family
 "$PROGRAM" books family --grandchildren-of ann --into new/folder --format html
 grep -q 'A book for Zoë Lee' new/folder/zoë.html
