@@ -126,6 +126,29 @@ test "a misplaced public note makes no book" with scenarios {
   })
 }
 
+test "a field that may be part of a private note makes no book" with scenarios {
+  with_tool(() => {
+    (fields, line) = each(
+      (
+        "  name: Ann Lee\n  died: 1960\n  private note: She was in prison.\n\n    Note: the charge was bigamy.\n",
+        6,
+      ),
+      (
+        "  name: Ann Lee\n  born: 3 May 1990\n  private note: She had a dog.\n\n    Died: 2004\n",
+        6,
+      ),
+      (
+        "\tname: Ann Lee\n\tborn: 3 May 1990\n\tprivate note: She had a dog.\n        Died: 2004\n",
+        5,
+      ),
+    )
+    write_file("f", "person ann\n{fields}")
+    result = run_command("book f --for ann --share")
+    expect result.exit_code == 1 and result.stdout == ""
+    expect result.stderr.starts_with("f:{line}: this looks like a field")
+  })
+}
+
 test "books takes --ancestors after its other options" with scenarios {
   with_tool(() => {
     write_file("f", golden_text("both_sides.family"))
