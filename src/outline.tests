@@ -88,6 +88,52 @@ test "whatever is indented under a note is all in that note, or is reported" (
   expect outline == Outline { records: [Record { line: 1, kind: :person, subject: "a", fields }] }
 }
 
+const gaps: [Str; 5] = ["", "\n", "\r\n \t\n", "  # A comment\n\n", "\n# A comment\n"]
+
+test "whatever is indented under a note after blank lines is reported" (
+  first: Piece,
+  rest: List<Piece>,
+) {
+  label = each(Label.note, Label.private_note, Label.public_note)
+  above = "person a\n  {label.text}: So\n{each("", "    on\n")}{each(gaps[1..])}"
+  text = each("{first.typed()} {rest.map(piece => piece.typed()).join(" ")}", "person b")
+  found = mistakes_in("{above}{each("   ", "\t")}{text}")
+  expect found.size == 1 and found[0].starts_with("{above.count("\n") + 1}: ")
+}
+
+// How far in a line begins, in an editor with this distance between tab stops.
+fn column(indent: Str, tab_width: Int) -> Int {
+  var at = 0
+  for c in indent.chars {
+    at += if c == '\t' { tab_width - at % tab_width } else { 1 }
+  }
+
+  at
+}
+
+test "a field after a note is read only if no editor would show it under that note" {
+  indents = ["", " ", "  ", "    ", "        ", "\t", "\t\t", "\t ", " \t", "\u{a0}"]
+  (label, gap) = (each(Label.note, Label.private_note, Label.public_note), each(gaps))
+  for outer in indents {
+    for inner in indents {
+      found = mistakes_in("person a\n{outer}{label.text}: So\n{gap}{inner}died: 2004")
+      if found.is_empty() {
+        expect every width in 1..=16 { column(inner, width) <= column(outer, width) }
+      } else {
+        expect found.size == 1 and found[0].starts_with("{3 + gap.count("\n")}: this looks like")
+      }
+
+      expect found.is_empty() == outer.starts_with(inner)
+    }
+  }
+}
+
+test "a record or another field ends a note, so what follows may be indented in any way" {
+  next = each("\n  born: 1900\n", "\nperson b\n", " person b\n")
+  outline = outline_of("person a\n  note: So\n{next}\n{each("\t", "      ")}died: 2004")
+  expect outline.records.last()?.fields.last()?.label == :died
+}
+
 test "prose that only begins like a record goes on with the note" {
   prose = each(
     "person.",
