@@ -123,7 +123,11 @@
 - A place may be any words, such as "at home after a fall", apart from those on the list of doubts.
 - Doubt after a date is refused even if it's about the place, since the two can't be told apart.
 - A line that's indented under a note is a mistake if it reads like a record (`person b`) or a field
-  (`died: young`), or begins as `#12` does. Any other that begins with `#` is a comment.
+  (`died: young`), or begins as `#12` does. Any other that begins with `#` is a comment. After a
+  blank line a note can't go on, so anything but a comment is then a mistake there. A tab counts as
+  eight spaces.
+- The next field after a note is a mistake too if neither line's indentation begins with the
+  other's, as with a tab against spaces. A record's first line has no such rule.
 - A `title:` that's indented under a record is a mistake, since it may be a person's title.
 - A comment after a field's value is a mistake, except in a note, where it's printed. So is a line
   break other than LF or CR LF in the middle of a line.

@@ -35,13 +35,10 @@ pub fn Record.field(self, label: Label) -> read Field? {
 pub fn read(file: [u8], edit mistakes: List<Mistake>) -> Outline {
   claim if mistakes.is_empty() { Outline.add_line never failed }
 
-  var outline = Outline {}
-
-  // While a note is open, lines indented deeper than this go on with it.
-  var note_indent: Int? = none
+  var outline = Outline {}, note: OpenNote? = none
   for index, bytes in (file.strip_prefix("\u{feff}") else file).split('\n').list() {
     line = index + 1
-    note_indent = outline.add_line(line, bytes, note_indent) catch refusal {
+    note = outline.add_line(line, bytes, note) catch refusal {
       mistakes.push(Mistake { line, message: refusal.message })
       none
     }
@@ -52,21 +49,25 @@ pub fn read(file: [u8], edit mistakes: List<Mistake>) -> Outline {
 
 data Refusal { message: Text }
 
-// Returns the indent of the note that the next line may continue.
-fn Outline.add_line(edit self, line: Int, bytes: [u8], note_indent: Int?) -> Int? {
+// A note is open until the next field or record, and lines that are indented deeper go on with it.
+// After a blank line it can't go on, so such a line is a mistake.
+data OpenNote { indent: Text, can_go_on: Bool = true }
+
+// Returns the note that's open after this line.
+fn Outline.add_line(edit self, line: Int, bytes: [u8], take note: OpenNote?) -> OpenNote? {
   typed = bytes.utf8()
     else fail Refusal { message: "this line isn't UTF-8. Save the file as UTF-8" }
   text = unicode.words(typed).join(" ")
-  if text.is_empty() { return none }
+  if text.is_empty() { return OpenNote { ..try note, can_go_on: false } }
   if unicode.trim(typed).char_list().any(c => is_line_break(c)) {
     fail Refusal { message: "this line has a line break of another kind in it. Type it again" }
   }
 
   indent = indent_of(typed)
-  is_under_note = note_indent is some(outer) and indent > outer
+  is_under_note = note is some(above) and width(indent) > width(above.indent)
   if text.starts_with("#") {
     if is_under_note and not starts_comment(text) { fail ambiguous("a comment") }
-    return note_indent
+    return note
   }
 
   if text.char_list().any(c => unicode.category(c) is :control) {
@@ -76,7 +77,16 @@ fn Outline.add_line(edit self, line: Int, bytes: [u8], note_indent: Int?) -> Int
   (head, value) = text.cut(':')
   if value is some(given) and label_named(head) is some(label) {
     if is_under_note { fail ambiguous("a field") }
-    if label is :title and indent > 0 and not @records.is_empty() {
+
+    // With a tab against spaces, which line looks deeper depends on the editor.
+    if note is some(above) and not above.indent.starts_with(indent) {
+      advice = "Use the same tabs or spaces for both if it is one, or else move a word up"
+      fail Refusal {
+        message: "this looks like a field, but it may be indented under a note. {advice}",
+      }
+    }
+
+    if label is :title and not indent.is_empty() and not @records.is_empty() {
       advice = "Don't indent it, or if it's a person's title, put it in their name or a note"
       fail Refusal { message: "\"title\" is the book's. {advice}" }
     }
@@ -88,14 +98,14 @@ fn Outline.add_line(edit self, line: Int, bytes: [u8], note_indent: Int?) -> Int
       fail Refusal { message: "a comment needs a line of its own" }
     }
 
-    return if is_note { indent } else { none }
+    return if is_note { OpenNote { indent } } else { none }
   }
 
-  if is_under_note {
+  if is_under_note and note?.can_go_on == true {
     // If a record were taken as part of the note, its fields would go to the person above.
     if looks_like_heading(text) { fail ambiguous("a record") }
     @continue_note(text)
-    return note_indent
+    return note
   }
 
   if value is not none {
@@ -107,6 +117,7 @@ fn Outline.add_line(edit self, line: Int, bytes: [u8], note_indent: Int?) -> Int
     message: "expected person, marriage, partnership, adoption or a field such as \"born: 1900\"",
   }
 
+  if is_under_note { fail ambiguous("a record") }
   @records.push(Record { line, kind, subject: subject else "" })
   none
 }
@@ -117,9 +128,9 @@ fn is_line_break(c: Char) -> Bool { c is '\u{a}'..='\u{d}' | '\u{85}' | '\u{2028
 // "#12" may be the number of a house.
 fn starts_comment(text: Str) -> Bool { text.starts_with("#") and text.get(1)?.is_digit() != true }
 
-fn indent_of(line: Str) -> Int {
-  unicode.split_prefix_where(line, c => c.is_space()).0.replace("\t", "        ").char_count()
-}
+fn indent_of(line: Str) -> Str { unicode.split_prefix_where(line, c => c.is_space()).0 }
+
+fn width(indent: Str) -> Int { indent.replace("\t", "        ").char_count() }
 
 // Either reading of such a line could make a wrong book, or share part of a private note.
 fn ambiguous(what: Str) -> Refusal {
