@@ -353,6 +353,17 @@ test "books prints public notes too, but reports one that has a living person's 
   })
 }
 
+test "--share leaves out a living person's public notes that speak of a birth or give their birthday"
+    with scenarios {
+  with_tool(() => {
+    write_file("f", golden_text("birthdays.family"))
+    expect run_command("book f --for ann --share") == CommandResult {
+      stdout: golden_text("birthdays.shared.book"),
+      stderr: left_out([5, 6, 7, 8]),
+    }
+  })
+}
+
 test "a parent who is too old or too young makes no book" with scenarios {
   with_tool(() => {
     (sex, parent, child, gap) = each(
