@@ -1,3 +1,4 @@
+import time
 import ./sample_families { family_of, this_year }
 
 // Events lose their lines here, so that a test can compare just what they say.
@@ -209,6 +210,68 @@ test "a public note may repeat the birth date that's printed for the dead, but n
     "Ma",
     "Bo; born: 1930; parents: ma",
   ])
+}
+
+test "a word for a birth takes out a living person's public note, however it goes on" {
+  word = each("born", "birth", "birthday", "birthdate", "dob")
+  typed = each("{word}", word.upper_ascii(), "{word[..1].upper_ascii()}{word[1..]}")
+  date = each("17.iii.94", "in March, on the 17th", "on St Patrick's Day", "17 March 0630 hrs")
+  note = each("{typed} {date}", "Her ({typed}): {date}", "“{typed}”—{date}", "A new-{typed}'s")
+  expect not shares_public(note, [each("Ann", "Ann; born: 17 March 1994")])
+  expect shares_public(note, ["Al; died: yes", "Ann; born: 17 March 1994"])
+}
+
+test "but not as part of another word" {
+  note = each("She is stubborn.", "She lives in Bornéo.", "She was in Dobšiná.", "Her newborn.")
+  expect shares_public(note, ["Ann; born: 17 March 1994"])
+}
+
+fn ways_to_write(day: Int, month: time.Month, year: Int) -> List<Text> {
+  name = time.month_names[month - 1]
+  (dd, mm, yy) = (day.zero_pad(2), month.zero_pad(2), (year % 100).zero_pad(2))
+  [
+    "{day} {name} {year}",
+    "{name} {day}, {year}",
+    "the {day}th day of {name}, {year}",
+    "{dd}{name[..3]}{year}",
+    "{day} {name} '{yy}",
+    "{day}/{month}/{year}",
+    "{mm}.{dd}.{year}",
+    "{year}-{mm}-{dd}",
+    "{dd}{mm}{yy}",
+    "{mm}{dd}{yy}",
+    "{yy}{mm}{dd}",
+    "{dd}{mm}{year}",
+    "{mm}{dd}{year}",
+    "{year}{mm}{dd}",
+  ]
+}
+
+test "a living person's public note can't have their day and month, whatever year is with it" (
+  month: time.Month,
+  any_day: u8,
+  any_year: u16,
+) {
+  day = 1 + Int(any_day) % time.days_in_month(1992, month)
+  born = "{each("", "about ")}{day} {time.month_names[month - 1]} 1992"
+  for written in ways_to_write(day, month, 1000 + Int(any_year) % 9000) {
+    expect not shares_public("She had a party on {written}.", ["Ann; born: {born}"])
+  }
+}
+
+test "nor can it have that day's name, or its number in words" {
+  (note, born) = each(
+    ("She turned 21 on Christmas Day 2015.", "25 December 1994"),
+    ("She turned 21 on the twenty-third of May 2015.", "23 May 1994"),
+  )
+  expect not shares_public(note, ["Ann; born: {born}"])
+}
+
+test "it can have another day, and anyone else's can have that day in another year" {
+  ann = "Ann; born: 17 March 1994"
+  for written in ways_to_write(18, 3, 2015) { expect shares_public("Wed on {written}.", [ann]) }
+  other = each("Al", "Al; born: 4 June 1990", "Al; born: 17 March 1930; died: 2020")
+  expect shares_public("Wed on 17 March 2015.", [other, ann])
 }
 
 test "a public note can't give a living person's birthday by the day's name" {
