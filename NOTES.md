@@ -1,19 +1,16 @@
 # Notes
 
 ## Open questions
-- The ticket has a sharing edition print every public note, but rule 3 says that it never gives the
-  birth date of anyone who may be living. Rule 3 is kept, so a public note that may give one is
-  left out and reported. The words can't be understood, so that takes "He retired in 1994" too, if
-  someone living was born that year. Should marking a note public overrule rule 3?
-- "He had a twin sister" is printed beside a dead man's birth date, however recent, if the file
-  gives him no sister or brother who may be that twin and may be living. A twin who isn't in the
-  file may be living too. Should the note be left out for her sake?
+- A field after a note is refused if one has a tab where the other has spaces, but the ticket gives
+  no such rule for a record's first line. So `marriage ann and tom`, at eight spaces under a private
+  note at one tab, is still read as a record, and shared. Should it be refused too?
 
 ## Rules that must always hold
 1. Every descendant gets one "No." and one full entry. Someone who descends through two lines is
    cross-referenced from the other.
 2. A date that I'm not sure of is never printed as if I were, and nor is an age worked out from it.
-3. A sharing edition never gives the birth date of anyone who may still be living.
+3. A sharing edition never gives the birth date of anyone who may still be living. Marking a note
+   public never overrules that.
 4. What the book calls a relative is what they really are to the reader.
 5. A mistake in my file is pointed out by its line, and never quietly turned into a wrong book.
 6. My research file is never overwritten.
@@ -29,6 +26,7 @@
     date as exact.
 13. A family edition is the same whether or not a note is marked public.
 14. Marking a note public changes nothing in a sharing edition's pages but that note.
+15. A sharing edition has no part of a private note.
 
 ## Other rules
 - A `public note:` is typed as a `note:` is, and all three kinds of note keep the file's order.
@@ -86,7 +84,11 @@
   birth ("born", "birthday", "twin" and the like), unless it gives a year, and all its dates are in
   full and over 125 years ago. A place is left out by the same rules, with the event's date as its
   year.
-- A public note may speak of a birth. It's then left out only if it may date that of someone living:
+- A public note of someone who may be living is left out if it has the whole word "born", "birth",
+  "birthday", "birthdate" or "dob", in any case. So is one with a day and month from their own
+  `born:`, whatever year is with it, as in "17 March 2015", 17/3/2015, 20150317 or "Christmas Day".
+- Any other public note may speak of a birth. It's then left out only if it may date that of someone
+  living:
   - It has a date, other than a full year over 125 years ago or the birth date that's printed for
     its own person. That date is no exception if it's within 125 years and the note says "twin" or
     "triplet".

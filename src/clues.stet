@@ -1,4 +1,5 @@
 // Finds what free text may say about a date, in the ways that people write one by hand.
+import unicode
 import ./dates { Date }
 
 pub type Clue =
@@ -39,15 +40,48 @@ pub fn in_text(text: Str) -> List<Clue> {
 
     // The "3 May" of "3 May 1850" is nobody's birthday. Its year is the clue.
     if tokens.get(at + 2) is some(:number(_, 4)) { continue }
-    for (first, second) in [(token, next), (next, token)] {
-      if first.as_month() is some(month) and second.as_day() is some(day) {
-        found.push(:birthday(month, day))
-      }
-    }
+    add_birthdays(edit found, token, next)
 
     is_in_date = token.as_month() is not none
       or (token.as_day() is not none and tokens.get(at - 1)?.as_month() is not none)
     if is_in_date and next is :number(year, 2) { found.push(:short_year(year)) }
+  }
+
+  found
+}
+
+fn add_birthdays(edit found: List<Clue>, one: Token, other: Token) {
+  for (first, second) in [(one, other), (other, one)] {
+    if first.as_month() is some(month) and second.as_day() is some(day) {
+      found.push(:birthday(month, day))
+    }
+  }
+}
+
+// Whether a text about the person who was `born` then has a plain word for a birth, or their day
+// and month with any year. The word is enough, as a date can be written in too many ways to know.
+pub fn may_give_own_birthday(text: Str, born: Date?) -> Bool {
+  words = unicode.split_where(text, c => not unicode.is_letter(c))
+  if words.any(word => word.lower_ascii() is "born" | "birth" | "birthday" | "birthdate" | "dob") {
+    return true
+  }
+
+  own = to_date(born else return false)
+  days_of_any_year(text).any(day => own.has(day))
+}
+
+fn days_of_any_year(text: Str) -> List<Clue> {
+  var found = days_by_name(text)
+  tokens = tokens_in(text)
+  for at, token in tokens {
+    if tokens.get(at + 1) is some(next) { add_birthdays(edit found, token, next) }
+
+    // Digits that run together have the day and month at one end.
+    :number(value, digits) = token else continue
+    if digits is not 6 | 8 { continue }
+    (start, end) = (value / if digits == 6 { 100 } else { 10_000 }, value % 10_000)
+    add_birthdays(edit found, :number(start / 100, 2), :number(start % 100, 2))
+    found.push(:birthday(end / 100, end % 100))
   }
 
   found
@@ -86,7 +120,10 @@ pub fn may_date_birth_since(text: Str, year: Int, known: Date?) -> Bool {
 
 // The days that a text about a birth calls by name, as in "born on Christmas Day".
 pub fn named_birthdays(text: Str) -> List<Clue> {
-  if not speaks_of_birth(tokens_in(text)) { return [] }
+  if speaks_of_birth(tokens_in(text)) { days_by_name(text) } else { [] }
+}
+
+fn days_by_name(text: Str) -> List<Clue> {
   plain = text.lower_ascii().replace("’", "").replace("'", "")
   named_days
     .filter(((name, _, _)) => plain.contains(name))

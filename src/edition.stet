@@ -64,15 +64,17 @@ pub fn for_sharing(whole: Family, this_year: Int) -> Edition {
   Edition { family: Family { ..whole, title, people }, is_for_sharing: true }
 }
 
-// Unless someone is known to be dead, nothing is left that would date their birth, and only their
-// public notes are. Nobody's private notes are left.
+// Unless someone is known to be dead, nothing is left that would date their birth, and only public
+// notes that keep off the subject are. Nobody's private notes are left.
 spec fn is_safe_to_share(shared: Person, known: Person, this_year: Int) -> Bool {
   (every note in shared.notes { note.mark is not :private })
     and (is_known_dead(known, this_year)
       or (shared.birth.date is none
         and shared.birth.place is none
         and shared.death is none
-        and (every note in shared.notes { note.mark is :public })
+        and (every note in shared.notes {
+          note.mark is :public and not clues.may_give_own_birthday(note.text, known.birth.date)
+        })
         and every adoption in shared.adoptions { adoption.event == Event {} }))
 }
 
@@ -185,7 +187,9 @@ fn shared_facts(
   claim every note in person.notes {
     if note.mark is :public
         and not tied.has(note)
-        and dates_no_birth(note.text, result.birth.date, secret, this_year) {
+        and dates_no_birth(note.text, result.birth.date, secret, this_year)
+        and (is_known_dead(person, this_year)
+          or not clues.may_give_own_birthday(note.text, person.birth.date)) {
       result.notes.has(note)
     }
   }
@@ -213,9 +217,11 @@ fn shared_facts(
       adoptions,
       partnerships,
       occupations,
-      notes: notes.filter(
-        note => note.mark is :public and not may_give_birth_date(note, none, true, secret, since)
-      ),
+      notes: notes.filter(note => {
+        note.mark is :public
+          and not clues.may_give_own_birthday(note.text, person.birth.date)
+          and not may_give_birth_date(note, none, true, secret, since)
+      }),
     }
   }
 

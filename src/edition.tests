@@ -171,17 +171,18 @@ fn shares_public(note: Str, rows: [Str]) -> Bool {
   is_shared
 }
 
-test "a public note that dates no birth is shared, whoever it's about" {
+test "a public note that dates no birth is shared, but only the dead's may say born or birthday" {
   life = each("Al", "Al; born: 1962", "Al; died: 1920", "Al; born: 3 June 1930; died: 2000")
-  note = each(
-    "He may have had a twin sister.",
-    "He was born in a taxi.",
-    "He never forgets a birthday.",
-    "He married on 4 June 1985.",
-    "He swims on Christmas Day.",
-    "His grandmother was born in 1850.",
+  (note, has_word) = each(
+    ("He may have had a twin sister.", false),
+    ("He was born in a taxi.", true),
+    ("He never forgets a birthday.", true),
+    ("He married on 4 June 1985.", false),
+    ("He swims on Christmas Day.", false),
+    ("His grandmother was born in 1850.", true),
   )
   expect shares_public(note, [life, "Ann; born: 3 May 1990"])
+    == (life.contains("died") or not has_word)
 }
 
 test "a public note with a clue to a living person's birth isn't, whoever it's about" {
@@ -295,7 +296,7 @@ test "a public note can't tie a living person to the birth date that's printed f
   (brother, sister) = ("Al; parents: ma; {al}", "Ann; parents: ma; {ann}")
   expect shares_public("He had a twin sister.", [brother, sister, "Ma"]) == is_shared
   expect shares_public("She is Al's twin.", [sister, brother, "Ma"]) == is_shared
-  expect shares_public("He was born in a taxi.", [brother, sister, "Ma"])
+  expect shares_public("He was born in a taxi.", [brother, sister, "Ma"]) == al.contains("died")
 }
 
 test "nor to the date of their mother's death" {
@@ -309,6 +310,8 @@ test "nor to the date of their mother's death" {
   )
   ann = "Ann; parents: ma; born: {born}"
   expect shares_public("She died in childbirth.", [ma, ann]) == is_shared
-  expect shares_public("Her mother died giving birth to her.", [ann, ma]) == is_shared
+  expect shares_public("She died giving birth.", [ma, ann]) == is_shared
+  expect shares_public("Her mother died in childbirth.", [ann, ma]) == is_shared
+  expect not shares_public("Her mother died giving birth to her.", [ann, ma])
   expect shares_public("She had a twin sister.", [ma, ann])
 }
