@@ -410,6 +410,49 @@ test "a father of 100, a mother of 70 and one who may be 10 make a book" with sc
   })
 }
 
+test "someone whom no day of birth fits makes no book" with scenarios {
+  with_tool(() => {
+    (sue, ann) =
+      ("person sue\nname: Sue Lee\nsex: female", "person ann\nname: Ann Lee\nparents: sue")
+    (file, line, whose, first, second) = each(
+      (
+        "{sue}\ndied: 2024\n{ann}\nborn: 3 May 1890",
+        1,
+        "sue",
+        "at most 125 years before sue's death in 2024 (line 4)",
+        "at least 10 years before ann's birth on 3 May 1890 (line 8)",
+      ),
+      (
+        "{sue}\n{ann}\nborn: 1890\nperson bo\nname: Bo Lee\nparents: sue\nborn: 1992",
+        1,
+        "sue",
+        "at most 70 years before bo's birth in 1992 (line 11)",
+        "at least 10 years before ann's birth in 1890 (line 7)",
+      ),
+      (
+        "{sue}\nborn: 1950\n{ann}\nperson tom\nname: Tom Roe\nmarriage ann and tom\ndivorced: 1895",
+        5,
+        "ann",
+        "at least 10 years after sue's birth in 1950 (line 4)",
+        "no later than ann's divorce in 1895 (line 11)",
+      ),
+    )
+    write_file("f", file)
+    expect run_command("book f --for ann {each("", "--share")}") == CommandResult {
+      exit_code: 1,
+      stderr: "f:{line}: no day fits {whose}'s birth. It would have to be {first}, but {second}\n",
+    }
+  })
+}
+
+test "a mother with no date of birth may have lived to 125" with scenarios {
+  with_tool(() => {
+    write_file("f", golden_text("long_life.family"))
+    expect run_command("book f --for ann")
+      == CommandResult { stdout: golden_text("long_life.book") }
+  })
+}
+
 fn set_clock(to: Str) {
   move_clock((time.parse(to) else panic("{to} is a time")) - Clock.now())
 }
