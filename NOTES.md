@@ -27,6 +27,7 @@
 13. A family edition is the same whether or not a note is marked public.
 14. Marking a note public changes nothing in a sharing edition's pages but that note.
 15. A sharing edition has no part of a private note.
+16. A file whose dates could all be true is never refused for its dates.
 
 ## Other rules
 - A `public note:` is typed as a `note:` is, and all three kinds of note keep the file's order.
@@ -119,6 +120,9 @@
 - A birth is a mistake if it's certainly less than 10 years after a birth parent's, or more than 70
   after a female one's, or more than 100 after any other's. Just the two dates of birth are
   compared. It's reported by the child's line, and names the parent. Adopters have no such limits.
+- A birth date that's missing or vague is a mistake if no day that it allows, up to today, would
+  pass those rules, with everyone else's dates as typed. It's reported by the `person` line, with
+  the two facts that clash, once the dates that clash as they're typed are mended.
 - A year has four digits, and can't be part of a name or a place. 3/4/1921 and 1921.. are refused. A
   name can't have a short date either, such as 3/5/90, or the person's own birth date in any form
   that a note would be left out for, such as 19900503.

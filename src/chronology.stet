@@ -1,7 +1,9 @@
 // Finds dates that can't be right. A slip of a century could make a living person look long dead.
+part birth_limits
+
 import time
-import ./dates { Years }
-import ./family { Event, Family, Person, longest_life_years }
+import ./dates { Date, Stamp, Years }
+import ./family { Event, Family, Person, Sex, longest_life_years }
 import ./outline { Mistake }
 import ./tree { Id, Parent }
 
@@ -10,7 +12,25 @@ const youngest_parent_years = 10
 const oldest_mother_years = 70
 const oldest_parent_years = 100
 
+fn oldest_years(parent: Sex) -> Years {
+  if parent is :female { oldest_mother_years } else { oldest_parent_years }
+}
+
+// A father may die before his child is born.
+fn years_of_grace(parent: Sex) -> Years {
+  if parent is :female { 0 } else { 1 }
+}
+
 pub fn mistakes(family: Family, today: time.Date) -> List<Mistake> {
+  claim if result.is_empty() { is_possible(family) }
+
+  // Two dates that clash would only be reported again, for each birth that they bear on.
+  found = clashes_as_typed(family, today)
+  if found.is_empty() { unfit_births(family, today) } else { found }
+}
+
+// A rule here that reads a date of birth has a matching limit in birth_limits.
+fn clashes_as_typed(family: Family, today: time.Date) -> List<Mistake> {
   claim if result.is_empty() { is_possible(family) }
 
   ancestors = last_born_ancestors(family)
@@ -138,10 +158,8 @@ fn Report.check_event(edit self, line: Int, what: Str, event: Event) {
 }
 
 fn Report.check_birth_parent(edit self, parent: Person) {
-  // A father may die before his child is born.
-  grace_years: Years = if parent.sex is :female { 0 } else { 1 }
-  oldest: Years = if parent.sex is :female { oldest_mother_years } else { oldest_parent_years }
-  when = match clash(parent, @person.birth, grace_years) {
+  oldest = oldest_years(parent.sex)
+  when = match clash(parent, @person.birth, years_of_grace(parent.sex)) {
     some(:before_birth) => "before that"
     some(:after_death) => "after the death"
     _ if is_out_of_order(@person.birth, parent.birth, oldest) => "over {oldest} years after that"

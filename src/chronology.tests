@@ -86,10 +86,9 @@ fn family_after(changes: [Change]) -> Family {
   }
 }
 
-// The rules that compare two dates as they're typed.
-fn passes_as_typed(family: Family) -> Bool { mistakes(family, today).is_empty() }
+fn passes_as_typed(family: Family) -> Bool { clashes_as_typed(family, today).is_empty() }
 
-// Keeps each drawn change that passes those rules.
+// Keeps each drawn change that passes the rules which compare two dates.
 fn grown(
   edit rng: random.Rng,
   take changes: List<Change>,

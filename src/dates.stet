@@ -53,6 +53,21 @@ fn Date.latest(self) -> Stamp? {
   }
 }
 
+// The first day that's at least `years` after this could be. It's a real day, so a range that
+// starts with it is only empty if it ends before it.
+pub fn Date.first_day(self, years: Years) -> Stamp? {
+  day = try @earliest() + years * 10_000
+  year = day.floor_div(10_000)
+  if day == year * 10_000 + 229 and not has_leap_day(year) { year * 10_000 + 301 } else { day }
+}
+
+// The last day that's at most `years` after this could be.
+pub fn Date.last_day(self, years: Years) -> Stamp? { try @latest() + years * 10_000 }
+
+pub fn stamp_of(day: time.Date) -> Stamp {
+  Period { year: day.year, month: day.month, day: day.day }.first()
+}
+
 // Whether this is more than `by_years` before `other`, whichever days the two really are. With
 // -10, that's whether it's less than ten years after `other`.
 pub fn Date.is_certainly_before(self, other: Date, by_years: Years = 0) -> Bool {
@@ -106,8 +121,7 @@ pub spec fn Date.first_period(self) -> Period {
 
 // Whether the date names a day, a month or a year that hasn't begun, whatever its doubt.
 pub fn Date.names_future(self, today: time.Date) -> Bool {
-  now = Period { year: today.year, month: today.month, day: today.day }
-  @periods().any(period => period.first() > now.first())
+  @periods().any(period => period.first() > stamp_of(today))
 }
 
 pub fn Date.is_certainly_before_year(self, year: Int) -> Bool {
@@ -271,11 +285,14 @@ const lower_month_names: [Str; 12] = [
 fn parse_day(year_word: Str, month: time.Month, day_word: Str) -> Period? {
   year = try parse_year(year_word)
   day = try time.Day.of(try day_word.parse_digits(10))
-
-  // Old records use the Julian calendar, in which 1700, 1800 and 1900 were leap years.
-  is_julian_leap_day = month == 2 and day == 29 and year % 4 == 0 and year <= 1900
-  if day > time.days_in_month(year, month) and not is_julian_leap_day { return none }
+  is_leap_day = month == 2 and day == 29 and has_leap_day(year)
+  if day > time.days_in_month(year, month) and not is_leap_day { return none }
   Period { year, month, day }
+}
+
+// Old records use the Julian calendar, in which 1700, 1800 and 1900 were leap years.
+fn has_leap_day(year: Int) -> Bool {
+  if year <= 1900 { year % 4 == 0 } else { time.days_in_month(year, 2) == 29 }
 }
 
 // Printing

@@ -248,6 +248,40 @@ test "dates are compared across a person or an event that has none" {
   expect mistakes_in("person a\nname: A\nborn: 1930\nperson b\nname: B\n{lines}") == [expected]
 }
 
+test "a birth that's missing or vague is refused just if no day is left for it" {
+  (lines, reason): (Str, Str) = each(
+    ("died: 1990\nmarriage a b\nmarried: 1865", ""),
+    ("died: 1990\nmarriage a b\nmarried: 1864", "no later than a's marriage in 1864 (line 7)"),
+    ("born: about 1850\ndied: 1970\nadoption b by a\nadopted: 1845", ""),
+    (
+      "born: about 1850\ndied: 1970\nadoption b by a\nadopted: 1844",
+      "no later than b's adoption in 1844 (line 8)",
+    ),
+    ("parents: c\nperson c\nname: C\nborn: 7 January 2017", ""),
+    ("parents: c\nperson c\nname: C\nborn: 8 January 2017", "no later than today"),
+    ("parents: c\ndied: 1926\nperson c\nname: C\ndied: 1800", ""),
+    (
+      "parents: c\ndied: 1927\nperson c\nname: C\ndied: 1800",
+      "at most 1 year after c's death in 1800 (line 9)",
+    ),
+    ("died: 1950\nmarriage a c\nperson c\nname: C\nborn: 1700", ""),
+    (
+      "died: 1951\nmarriage a c\nperson c\nname: C\nborn: 1700",
+      "at most 125 years after c's birth in 1700 (line 9)",
+    ),
+
+    // 1899 had no 29 February.
+    ("born: February 1899\ndied: 28 February 2024", ""),
+    (
+      "born: February 1899\ndied: 29 February 2024",
+      "no later than a's birth in February 1899 (line 5)",
+    ),
+  )
+  found = mistakes_in("person b\nname: B\nperson a\nname: A\n{lines}")
+  expect found.size == if reason.is_empty() { 0 } else { 1 }
+  expect found.all(text => text.starts_with("3: no day fits a's birth.") and text.ends_with(reason))
+}
+
 // Which dates are in the file. Everyone's life overlaps, so without a slip the file can be true.
 data Life { has_birth: Bool, has_death: Bool }
 
