@@ -288,6 +288,17 @@ test "--share keeps the birthplace of someone who was born too long ago to be li
   })
 }
 
+test "--share keeps the facts of someone who married in 1750, and of her father and son"
+    with scenarios {
+  with_tool(() => {
+    write_file("f", golden_text("married_long_ago.family"))
+    expect run_command("book f --for ann --share") == CommandResult {
+      stdout: golden_text("married_long_ago.shared.book"),
+      stderr: left_out([32]),
+    }
+  })
+}
+
 test "each line that's left out is reported once, in order, by book and by books" with scenarios {
   with_tool(() => {
     write_file(
