@@ -1,5 +1,6 @@
 import time
 import ./sample_families { family_of, this_year }
+import ./sample_trees { Member, Tangle }
 
 // Events lose their lines here, so that a test can compare just what they say.
 fn shared_people(rows: [Str]) -> List<Person> {
@@ -48,6 +49,93 @@ test "the dead keep all their facts" {
   )
   family = family_of(["Ann; {facts}; note: Sang in 1990.; occupation: cook"])
   expect for_sharing(family, this_year).family.people == family.people
+}
+
+type Dated = born | died | married | divorced | began | separated | adopted
+
+// The person, and everyone above them by birth.
+fn birth_line(tree: Tree, id: Id) -> List<Id> {
+  by_birth = tree.parents[id].filter(parent => parent.link is :birth)
+  by_birth.flat_map(parent => birth_line(tree, parent.id)) + [id]
+}
+
+test "one early date makes just those people dead whom it shows to be too old" (
+  tangle: Tangle,
+  pair: (Member, Member),
+) {
+  (elder, who) = (Id(min(pair.0, pair.1)), Id(max(pair.0, pair.1)))
+  if elder == who { return }
+  field = each(Dated.all)
+  (date, last_year) = each(
+    ("1900", 1900),
+    ("31 December 1901", 1901),
+    ("1 January 1902", 1902),
+    ("about 1890", 1900),
+    ("about 1891", 1901),
+    ("about 1892", 1902),
+    ("before 1901", 1901),
+    ("between 1700 and 1902", 1902),
+    ("after 1700", this_year),
+  )
+
+  tree = tangle.tree()
+  var rows = List<Text>()
+  for id, parents in tree.parents {
+    by_birth = parents.filter(parent => parent.link is :birth).map(parent => "p{parent.id}")
+    born = if id == who and field is :born { date } else { "" }
+    died = if id == who and field is :died { date } else { "after 1700" }
+    rows.push(
+      "P{id}; parents: {by_birth.join(" ")}; born: {born} in Ely; died: {died}; note: Sang."
+    )
+  }
+
+  for (child, parent) in tangle.adopted() { rows.push("adoption p{child} by p{parent}") }
+  record = match field {
+    :born | :died => ""
+    :married | :divorced => "marriage p{who} p{elder}"
+    :began | :separated => "partnership p{who} p{elder}"
+    :adopted => "adoption p{who} by p{elder}"
+  }
+
+  if record != "" { rows.push("{record}; {field.name}: {date}") }
+
+  var dead = List<Id>()
+  if field is :died and not date.starts_with("after") { dead.push(who) }
+  if this_year - last_year > 125 {
+    dead += birth_line(tree, who)
+    if record != "" { dead += birth_line(tree, elder) }
+  }
+
+  if field is :died and this_year - (last_year + 1) > 125 {
+    dead += tree.children[who].filter(child => not tree.is_adopted_by(child, who))
+  }
+
+  whole = family_of(rows.map(row => row[..]))
+  shared = for_sharing(whole, this_year)
+  reports = shared.lines_left_out(whole, this_year)
+  for id, person in shared.family.people {
+    known = whole.people[id]
+    if dead.has(id) {
+      expect person.birth.place == "in Ely" and person.notes == known.notes
+      expect person.death is not none
+      expect reports.has(known.birth.line) == (person.birth != known.birth)
+    } else {
+      expect person.birth == Event {} and person.death is none and person.notes.is_empty()
+      expect not reports.has(known.birth.line)
+    }
+  }
+}
+
+test "someone who married long ago has their losses reported, and no birth to keep secret" {
+  whole = family_of([
+    "Al; born: after 1720 in Twin Falls; note: Had twins.; public note: Born in a barn.",
+    "Bo; died: 1790; note: Sailed in 1720.",
+    "marriage al bo; married: 1750",
+  ])
+  shared = for_sharing(whole, this_year)
+  expect shared.lines_left_out(whole, this_year) == [3, 4]
+  expect shared.family.people[0].birth.date == whole.people[0].birth.date
+  expect shared.family.people[1] == whole.people[1]
 }
 
 test "a dead twin, and a mother who died in childbirth, don't give a birth date away" {
