@@ -74,9 +74,9 @@
 - "About" allows ten years either way, when deciding who may be living and which dates clash.
 - An age at death is "about" unless both days are known. There's none for a date with "before",
   "after" or "between".
-- Someone may be living if they have no recorded death, unless they were certainly born more than
-  125 years ago, by the year in UTC. Neither "died: after 1990" nor "died: unknown" is a recorded
-  death.
+- Someone may be living if they have no recorded death, unless one of the events that README.md
+  lists was certainly more than 125 years ago, by the year in UTC. "After" proves nothing. Neither
+  "died: after 1990" nor "died: unknown" is a recorded death.
 - For anyone who may be living, a sharing edition also withholds the birthplace, the date and place
   of an adoption, a "died: after", and all notes but the public ones.
 - It leaves out the title, or anyone's note or occupation, if it has the birth year of someone who

@@ -125,13 +125,17 @@ pub fn Date.names_future(self, today: time.Date) -> Bool {
 }
 
 pub fn Date.is_certainly_before_year(self, year: Int) -> Bool {
-  claim result == match @form {
+  claim result == @ends_before_year(year)
+
+  @latest() is some(end) and end / 10_000 < year
+}
+
+pub spec fn Date.ends_before_year(self, year: Int) -> Bool {
+  match @form {
     :exact(period) | :before(period) | :between(_, period) => period.year < year
     :about(period) => period.year + 10 < year
     :after(_) => false
   }
-
-  @latest() is some(end) and end / 10_000 < year
 }
 
 // "After 1990" sets no limit, so as a date of death it only says that someone was alive in 1990.

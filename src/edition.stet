@@ -4,6 +4,7 @@ import time
 import ./clues { Clue }
 import ./dates { Date }
 import ./family { Adoption, Event, Family, Note, Partnership, Person, longest_life_years }
+import ./living { is_known_dead }
 import ./tree { Id, Parent, Tree, has_parent }
 
 pub type Edition { pub readonly family: Family, pub readonly is_for_sharing: Bool }
@@ -15,12 +16,16 @@ pub fn for_family(take whole: Family) -> Edition {
 pub fn for_sharing(whole: Family, this_year: Int) -> Edition {
   claim result.is_for_sharing and result.family.people.size == whole.people.size
   claim every id in 0..whole.people.size {
-    is_safe_to_share(result.family.people[id], whole.people[id], this_year)
+    is_safe_to_share(
+      result.family.people[id],
+      whole.people[id],
+      is_known_dead(whole, id, this_year),
+    )
   }
 
   // No free text has a clue to the birth of anyone who may be living, whoever the text is about.
-  claim every person in whole.people {
-    if secret_birth(person, this_year) is some(born) and clues.to_date(born) returns secret {
+  claim every id in 0..whole.people.size {
+    if secret_birth(whole, id, this_year) is some(born) and clues.to_date(born) returns secret {
       every clue in secret { lacks_everywhere(result.family, clue) }
     }
   }
@@ -29,7 +34,7 @@ pub fn for_sharing(whole: Family, this_year: Int) -> Edition {
   // death may be.
   claim every child in 0..whole.people.size {
     every id in 0..whole.people.size {
-      if secret_birth(whole.people[child], this_year) is some(born)
+      if secret_birth(whole, child, this_year) is some(born)
           and is_in_household(whole.tree, child, id) {
         avoids_year(result.family.people[id], born.first_period().year)
       }
@@ -42,7 +47,7 @@ pub fn for_sharing(whole: Family, this_year: Int) -> Edition {
   prove every id in 0..people.size { secrets.are_kept_by(people[id], whole.tree, id) }
   prove every child in 0..people.size {
     every id in 0..people.size {
-      if secret_birth(whole.people[child], this_year) is some(born)
+      if secret_birth(whole, child, this_year) is some(born)
           and is_in_household(whole.tree, child, id) {
         secrets.is_family_birth(whole.tree, id, born)
       }
@@ -66,9 +71,9 @@ pub fn for_sharing(whole: Family, this_year: Int) -> Edition {
 
 // Unless someone is known to be dead, nothing is left that would date their birth, and only public
 // notes that keep off the subject are. Nobody's private notes are left.
-spec fn is_safe_to_share(shared: Person, known: Person, this_year: Int) -> Bool {
+spec fn is_safe_to_share(shared: Person, known: Person, is_dead: Bool) -> Bool {
   (every note in shared.notes { note.mark is not :private })
-    and (is_known_dead(known, this_year)
+    and (is_dead
       or (shared.birth.date is none
         and shared.birth.place is none
         and shared.death is none
@@ -78,8 +83,8 @@ spec fn is_safe_to_share(shared: Person, known: Person, this_year: Int) -> Bool 
         and every adoption in shared.adoptions { adoption.event == Event {} }))
 }
 
-spec fn secret_birth(person: Person, this_year: Int) -> Date? {
-  if is_known_dead(person, this_year) { none } else { person.birth.date }
+spec fn secret_birth(whole: Family, id: Id, this_year: Int) -> Date? {
+  if is_known_dead(whole, id, this_year) { none } else { whole.people.get(id)?.birth.date }
 }
 
 // Whether `id` is one of the child's parents, or a child of one.
@@ -105,7 +110,7 @@ spec fn has_date(person: Person, date: Date) -> Bool {
 
 spec fn Secrets.has_birth_of(self, whole: Family, child: Int, this_year: Int) -> Bool {
   if not (0 <= child < whole.people.size and child < whole.tree.parents.size) { return true }
-  born = secret_birth(whole.people[child], this_year) else return true
+  born = secret_birth(whole, child, this_year) else return true
   every parent in whole.tree.parents[child] { @knows(parent.id, born) }
 }
 
@@ -133,18 +138,9 @@ spec fn place_lacks(event: Event, clue: Clue) -> Bool {
 
 spec fn lacks(text: Str, clue: Clue) -> Bool { not clues.in_text(text).has(clue) }
 
-spec fn is_known_dead(person: Person, this_year: Int) -> Bool {
-  (person.death is some(death) and not (death.date is some(died) and died.is_open_ended()))
-    or (person.birth.date is some(born) and born.is_certainly_before_year(this_year - 125))
-}
-
-fn may_be_living(person: Person, this_year: Int) -> Bool {
-  if person.death is some(death) and death.date?.is_open_ended() != true { return false }
-  person.birth.date?.is_certainly_before_year(this_year - longest_life_years) != true
-}
-
 fn Secrets.share(self, whole: Family, id: Id, this_year: Int) -> Person {
-  claim id < whole.people.size and is_safe_to_share(result, whole.people[id], this_year)
+  claim id < whole.people.size and id < @is_dead.size
+  claim is_safe_to_share(result, whole.people[id], @is_dead[id])
   claim every clue in @clues { life_lacks(result, clue) }
   claim @are_kept_by(result, whole.tree, id)
 
@@ -152,18 +148,20 @@ fn Secrets.share(self, whole: Family, id: Id, this_year: Int) -> Person {
     note => note.mark is :public and @ties_birth_to_date(whole, id, note.text, this_year)
   )
 
-  shared_facts(whole.people[id], this_year, @clues, @dates_in_family_of(whole, id), tied)
+  giveaways = @dates_in_family_of(whole, id)
+  shared_facts(whole.people[id], @is_dead[id], this_year, @clues, giveaways, tied)
 }
 
 // `giveaways` and `tied` are the dates and the public notes that the person's relatives rule out.
 fn shared_facts(
   person: Person,
+  is_dead: Bool,
   this_year: Int,
   secret: Set<Clue>,
   giveaways: [Date],
   tied: [Note],
 ) -> Person {
-  claim is_safe_to_share(result, person, this_year)
+  claim is_safe_to_share(result, person, is_dead)
   claim every clue in secret { life_lacks(result, clue) }
   claim result.birth.date is none or result.birth.date == person.birth.date
   claim result.death?.date is none or result.death?.date == person.death?.date
@@ -172,14 +170,12 @@ fn shared_facts(
   }
 
   // The dead keep their birth date, unless it would give a living relative's away.
-  claim if is_known_dead(person, this_year)
-      and person.birth.date is some(born)
-      and not giveaways.has(born) {
+  claim if is_dead and person.birth.date is some(born) and not giveaways.has(born) {
     result.birth.date == born
   }
 
   // They keep their birthplace too, unless it might date a living person's birth.
-  claim if is_known_dead(person, this_year) and is_place_harmless(person.birth, secret, this_year) {
+  claim if is_dead and is_place_harmless(person.birth, secret, this_year) {
     result.birth.place == person.birth.place
   }
 
@@ -188,8 +184,7 @@ fn shared_facts(
     if note.mark is :public
         and not tied.has(note)
         and dates_no_birth(note.text, result.birth.date, secret, this_year)
-        and (is_known_dead(person, this_year)
-          or not clues.may_give_own_birthday(note.text, person.birth.date)) {
+        and (is_dead or not clues.may_give_own_birthday(note.text, person.birth.date)) {
       result.notes.has(note)
     }
   }
@@ -206,7 +201,7 @@ fn shared_facts(
   })
 
   notes = person.notes.filter(note => not tied.has(note))
-  if may_be_living(person, this_year) {
+  if not is_dead {
     // An adoption is often within weeks of the birth. The only death that they can have is "after"
     // they were last heard of, which may be the day that they, or their child, were born.
     adoptions = person.adoptions.map(adoption => Adoption { ..adoption, event: Event {} })
@@ -299,29 +294,37 @@ fn without(event: Event, secret: Set<Clue>, since: Int, giveaways: [Date]) -> Ev
   if is_withheld { Event { ..event, date, place: none } } else { Event { ..event, date } }
 }
 
-// The births of everyone who may be living.
-type Secrets { clues: Set<Clue> = Set(), years_by_parent: Set<(Id, time.Year)> = Set() }
+// Who is known to be dead, and the births of everyone else.
+type Secrets {
+  is_dead: List<Bool>,
+  clues: Set<Clue> = Set(),
+  years_by_parent: Set<(Id, time.Year)> = Set(),
+}
 
 fn Secrets.of(whole: Family, this_year: Int) -> Secrets {
-  claim every person in whole.people {
-    if secret_birth(person, this_year) is some(born) and clues.to_date(born) returns secret {
+  claim result.is_dead.size == whole.people.size and every id in 0..whole.people.size {
+    result.is_dead[id] == is_known_dead(whole, id, this_year)
+  }
+
+  claim every id in 0..whole.people.size {
+    if secret_birth(whole, id, this_year) is some(born) and clues.to_date(born) returns secret {
       every clue in secret { result.clues.has(clue) }
     }
   }
 
   claim every child in 0..whole.people.size { result.has_birth_of(whole, child, this_year) }
 
-  var secrets = Secrets {}
+  var secrets = Secrets { is_dead: living.known_dead(whole, this_year) }
   for id, person in whole.people {
     invariant every child in 0..id { secrets.has_birth_of(whole, child, this_year) }
-    invariant every done in whole.people[..id] {
-      if secret_birth(done, this_year) is some(date) and clues.to_date(date) returns secret {
+    invariant every done in 0..id {
+      if secret_birth(whole, done, this_year) is some(date) and clues.to_date(date) returns secret {
         every clue in secret { secrets.clues.has(clue) }
       }
     }
 
     born = person.birth.date else continue
-    if not may_be_living(person, this_year) { continue }
+    if secrets.is_dead[id] { continue }
     secrets.add(born, whole.tree.parents[id])
   }
 
@@ -403,9 +406,9 @@ fn Secrets.may_show_birth(
     return false
   }
 
-  may_be_living(whole.people[child], this_year)
+  not @is_dead[child]
     and not date.is_certainly_before_year(this_year - longest_life_years)
-    and not may_be_living(whole.people[relative], this_year)
+    and @is_dead[relative]
     and not @dates_in_family_of(whole, relative).has(date)
 }
 
@@ -425,7 +428,7 @@ spec fn Secrets.are_kept_by(self, shared: Person, tree: Tree, id: Id) -> Bool {
 // are the births, deaths and adoptions of those who may be living.
 pub fn Edition.lines_left_out(self, whole: Family, this_year: Int) -> List<Int> {
   claim every id in 0..whole.people.size {
-    if is_known_dead(whole.people[id], this_year) {
+    if is_known_dead(whole, id, this_year) {
       id < @family.people.size and is_kept_or_listed(whole.people[id], @family.people[id], result)
     }
   }
@@ -436,11 +439,12 @@ pub fn Edition.lines_left_out(self, whole: Family, this_year: Int) -> List<Int> 
       and are_notes_kept_or_listed(whole.people[id], @family.people[id], result)
   }
 
+  is_dead = living.known_dead(whole, this_year)
   var lines = List<Int>()
   if whole.title is some(title) and @family.title is none { lines.push(title.line) }
   for id, person in whole.people {
     invariant every done in 0..id {
-      if is_known_dead(whole.people[done], this_year) {
+      if is_known_dead(whole, done, this_year) {
         done < @family.people.size
           and is_kept_or_listed(whole.people[done], @family.people[done], lines)
       }
@@ -451,7 +455,7 @@ pub fn Edition.lines_left_out(self, whole: Family, this_year: Int) -> List<Int> 
         and are_notes_kept_or_listed(whole.people[done], @family.people[done], lines)
     }
 
-    lines.append(lines_lost(person, @family.people[id], this_year))
+    lines.append(lines_lost(person, @family.people[id], is_dead[id]))
   }
 
   // Both partners have a marriage's lines.
@@ -461,7 +465,7 @@ pub fn Edition.lines_left_out(self, whole: Family, this_year: Int) -> List<Int> 
 // Each fact of a life, other than a private note, is shared whole or has its line in `lines`.
 spec fn is_kept_or_listed(known: Person, shared: Person, lines: [Int]) -> Bool {
   (every event: Event {
-    if has_event(known, event) { has_event(shared, event) or lines.has(event.line) }
+    if family.has_event(known, event) { family.has_event(shared, event) or lines.has(event.line) }
   }) and are_notes_kept_or_listed(known, shared, lines)
 }
 
@@ -471,39 +475,15 @@ spec fn are_notes_kept_or_listed(known: Person, shared: Person, lines: [Int]) ->
   }
 }
 
-spec fn has_event(person: Person, event: Event) -> Bool {
-  person.birth == event
-    or person.death == event
-    or (any adoption in person.adoptions { adoption.event == event })
-    or any link in person.partnerships { link.start == event or link.end == event }
-}
-
-fn lines_lost(known: Person, shared: Person, this_year: Int) -> List<Int> {
-  claim if is_known_dead(known, this_year) { is_kept_or_listed(known, shared, result) }
+fn lines_lost(known: Person, shared: Person, is_dead: Bool) -> List<Int> {
+  claim if is_dead { is_kept_or_listed(known, shared, result) }
   claim are_notes_kept_or_listed(known, shared, result)
 
   kept_notes = Set.of(shared.occupations + shared.notes)
-  kept_events = Set.of(all_events(shared))
+  kept_events = Set.of(family.all_events(shared))
   notes = (known.occupations + known.notes).filter(note => note.mark is not :private)
-  events = if may_be_living(known, this_year) {
-    partnership_events(known)
-  } else {
-    all_events(known)
-  }
+  events = if is_dead { family.all_events(known) } else { family.partnership_events(known) }
 
   notes.filter(note => not kept_notes.has(note)).map(note => note.line)
     + events.filter(event => not kept_events.has(event)).map(event => event.line)
-}
-
-fn all_events(person: Person) -> List<Event> {
-  claim every event: Event { result.has(event) == has_event(person, event) }
-
-  var events = partnership_events(person) + person.adoptions.map(adoption => adoption.event)
-  events.push(person.birth)
-  if person.death is some(death) { events.push(death) }
-  events
-}
-
-fn partnership_events(person: Person) -> List<Event> {
-  person.partnerships.map(link => link.start) + person.partnerships.filter_map(link => link.end)
 }

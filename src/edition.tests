@@ -400,6 +400,8 @@ test "nor to the date of their mother's death" {
   expect shares_public("She died in childbirth.", [ma, ann]) == is_shared
   expect shares_public("She died giving birth.", [ma, ann]) == is_shared
   expect shares_public("Her mother died in childbirth.", [ann, ma]) == is_shared
-  expect not shares_public("Her mother died giving birth to her.", [ann, ma])
+
+  // Only the dead may say "birth", and Ann is if her mother died in 1890.
+  expect shares_public("Her mother died giving birth to her.", [ann, ma]) == ma.ends_with("1890")
   expect shares_public("She had a twin sister.", [ma, ann])
 }

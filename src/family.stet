@@ -61,3 +61,23 @@ pub fn Person.lifespan(self) -> Text {
   if @death?.date is some(died) { parts.push("d. {died.brief()}") }
   if parts.is_empty() { "" } else { " ({parts.join(", ")})" }
 }
+
+pub spec fn has_event(person: Person, event: Event) -> Bool {
+  person.birth == event
+    or person.death == event
+    or (any adoption in person.adoptions { adoption.event == event })
+    or any link in person.partnerships { link.start == event or link.end == event }
+}
+
+pub fn all_events(person: Person) -> List<Event> {
+  claim every event: Event { result.has(event) == has_event(person, event) }
+
+  var events = partnership_events(person) + person.adoptions.map(adoption => adoption.event)
+  events.push(person.birth)
+  if person.death is some(death) { events.push(death) }
+  events
+}
+
+pub fn partnership_events(person: Person) -> List<Event> {
+  person.partnerships.map(link => link.start) + person.partnerships.filter_map(link => link.end)
+}

@@ -61,3 +61,20 @@ awk 'BEGIN {
 [ "$(grep -c 'left out' err)" -eq 50000 ]
 [ "$(grep -c 'see under No.*married Max' book)" -eq 2000 ]
 if grep -m1 'in 1950' book; then exit 1; fi
+
+# 100,000 generations with no dates, but for a marriage at the bottom, which shows that all of them
+# are dead. With a birth in 1950 at the top, no day fits the birth of whoever had that marriage.
+awk 'BEGIN {
+  for (i = 1; i <= 100000; i++) {
+    printf "person p%d\n name: Pat%06d Lee\n note: Kept bees.\n", i, i
+    if (i > 1) printf " parents: p%d\n", i - 1
+  }
+  printf "person s\n name: Sam Roe\nmarriage s p100000\n divorced: 1750\n"
+}' > early
+"$PROGRAM" book early --for p1 --share --format html > book 2> err
+[ "$(grep -c 'Kept bees\.' book)" -eq 100000 ]
+[ ! -s err ]
+awk '{ print } NR == 1 { print " born: 1950" }' early > slip
+if "$PROGRAM" book slip --for p1 > book 2> err; then exit 1; fi
+[ "$(wc -l < err)" -eq 1 ]
+grep -q "no day fits p100000's birth" err
