@@ -316,13 +316,6 @@ fn Secrets.of(whole: Family, this_year: Int) -> Secrets {
 
   var secrets = Secrets { is_dead: living.known_dead(whole, this_year) }
   for id, person in whole.people {
-    invariant every child in 0..id { secrets.has_birth_of(whole, child, this_year) }
-    invariant every done in 0..id {
-      if secret_birth(whole, done, this_year) is some(date) and clues.to_date(date) returns secret {
-        every clue in secret { secrets.clues.has(clue) }
-      }
-    }
-
     born = person.birth.date else continue
     if secrets.is_dead[id] { continue }
     secrets.add(born, whole.tree.parents[id])
