@@ -53,15 +53,15 @@ fn Date.latest(self) -> Stamp? {
   }
 }
 
-// The first day that's at least `years` after this could be. It's a real day, so a range that
-// starts with it is only empty if it ends before it.
+// The first day that the date could be, moved on by `years`. It's always a day in the calendar, so
+// 29 February may become 1 March.
 pub fn Date.first_day(self, years: Years) -> Stamp? {
   day = try @earliest() + years * 10_000
   year = day.floor_div(10_000)
   if day == year * 10_000 + 229 and not has_leap_day(year) { year * 10_000 + 301 } else { day }
 }
 
-// The last day that's at most `years` after this could be.
+// The last day that the date could be, moved on by `years`.
 pub fn Date.last_day(self, years: Years) -> Stamp? { try @latest() + years * 10_000 }
 
 pub fn stamp_of(day: time.Date) -> Stamp {
