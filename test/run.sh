@@ -2,16 +2,16 @@
 # Runs the built program, $PROGRAM, on real files. It starts in an empty folder.
 set -eu
 
-printf 'person ann\n name: Ann Lee\nperson bo\n name: Bo Lee\n parents: ann\n born: 2020\n' > family
+printf 'person ann\n name: Ann Lee\nperson bo\n name: Bo Lee\n parents: ann\n born: 1990\n' > family
 cp family original
 
 "$PROGRAM" book family --for bo -o book
 grep -q 'Ann Lee is your parent' book
-grep -q 2020 book
+grep -q 1990 book
 
 "$PROGRAM" book family --for bo --share > shared
 grep -q 'Bo Lee is you' shared
-if grep 2020 shared; then exit 1; fi
+if grep 1990 shared; then exit 1; fi
 
 # Another name for the family file is refused too.
 ln -s family soft
