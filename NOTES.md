@@ -142,5 +142,6 @@
 - A field that's left blank counts as not given. IDs ignore case.
 - `books` names each file after the grandchild's ID, as lucy.txt or lucy.shared.txt. Both commands
   replace a book that's already there. With --share, it warns of an ID with a date in it.
-- A file that's just as long as the family file, but can't be read, isn't replaced, and the exit code
-  is 3. `books` stops at the first file that it won't replace, and keeps the books that it has saved.
+- A file that's just as long as the family file, but can't be read, isn't replaced, and the exit
+  code is 3. `books` stops at the first file that it won't replace, and keeps the books that it has
+  saved.
