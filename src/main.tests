@@ -80,6 +80,39 @@ fn golden_text(name: Str) -> Text {
   bytes.utf8() else panic("{name} is text")
 }
 
+test "the owner's sample books are printed exactly" with scenarios {
+  with_tool(() => {
+    (name, options) = each(
+      ("two_lines", "--for eve"),
+      ("half_cousins", "--for me --from hal"),
+      ("vague_dates", "--for ann"),
+      ("surnames", "--for zoe --from piet"),
+    )
+    write_file("f", golden_text("{name}.family"))
+    expect run_command("book f {options}") == CommandResult { stdout: golden_text("{name}.book") }
+  })
+}
+
+test "the owner's sample page for sharing is printed exactly" with scenarios {
+  with_tool(() => {
+    write_file("f", golden_text("markup.family"))
+    expect run_command("book f --for bo --share --format html")
+      == CommandResult { stdout: golden_text("markup.shared.html"), stderr: left_out([15]) }
+  })
+}
+
+test "an adopted grandchild gets a file too, and each is what book prints" with scenarios {
+  with_tool(() => {
+    write_file("f", golden_text("adopted_grandchild.family"))
+    expect run_command("books f --grandchildren-of ann --into out --share --format html")
+      == CommandResult { stdout: "cy.shared.html\ndi.shared.html\n" }
+    for reader in ["cy", "di"] {
+      expect read_file("out/{reader}.shared.html")
+        == run_command("book f --for {reader} --share --format html").stdout
+    }
+  })
+}
+
 test "with --ancestors, the owner's sample books are printed exactly" with scenarios {
   with_tool(() => {
     (family, options, expected) = each(
@@ -223,6 +256,25 @@ test "each kind of failure has its exit code, and writes no book" with scenarios
       == CommandResult { exit_code: 2, stderr: "familybook: \"x\": no such file or folder\n" }
     expect run_command("book family --for lucy -o nowhere/book").exit_code == 3
     expect read_file("book") is none
+  })
+}
+
+test "someone who was adopted by their own child makes no book" with scenarios {
+  with_tool(() => {
+    bo = "person bo\n  name: Bo Lee\n  parents: ann"
+    write_file("f", "person ann\n  name: Ann Lee\n{bo}\nadoption ann by bo\n")
+    expect run_command("book f --for ann") == CommandResult {
+      exit_code: 1,
+      stderr: "f:1: ann is their own ancestor: ann, child of bo, child of ann\n",
+    }
+  })
+}
+
+test "no book is printed for a reader who isn't in the file" with scenarios {
+  with_tool(() => {
+    write_file("f", "person ann\n  name: Ann Lee\n")
+    expect run_command("book f --for zed")
+      == CommandResult { exit_code: 2, stderr: "familybook: nobody has the ID zed\n" }
   })
 }
 
