@@ -44,7 +44,7 @@ pub fn for_sharing(whole: Family, this_year: Int) -> Edition {
   }
 
   secrets = Secrets.of(whole, this_year)
-  people = List.filled_by(whole.people.size, id => secrets.share(whole, id, this_year))
+  people = List.filled_by(whole.people.size, id => secrets.trim_person(whole, id))
 
   prove every id in 0..people.size { secrets.are_kept_by(people[id], whole.tree, id) }
   prove every child in 0..people.size {
@@ -61,8 +61,7 @@ pub fn for_sharing(whole: Family, this_year: Int) -> Edition {
     every clue in secrets.clues { life_lacks(shared, clue) }
   }
 
-  since = this_year - longest_life_years
-  title = if whole.title is some(note) and is_telling(note.text, secrets.clues, since) {
+  title = if whole.title is some(note) and secrets.rules_out_unmarked_text(note.text) {
     none
   } else {
     whole.title
@@ -73,12 +72,14 @@ pub fn for_sharing(whole: Family, this_year: Int) -> Edition {
 
 // Who is known to be dead, and the births of everyone else.
 type Secrets {
+  cutoff_year: Int,  // Anyone who was born in this year or later may be living.
   is_dead: List<Bool>,
   clues: Set<Clue> = Set(),
-  years_by_parent: Set<(Id, time.Year)> = Set(),
+  years_by_parent: Set<(Id, time.Year)> = Set(),  // When their living children were born.
 }
 
 fn Secrets.of(whole: Family, this_year: Int) -> Secrets {
+  claim result.cutoff_year == this_year - 125
   claim result.is_dead.size == whole.people.size and every id in 0..whole.people.size {
     result.is_dead[id] == is_known_dead(whole, id, this_year)
   }
@@ -91,7 +92,11 @@ fn Secrets.of(whole: Family, this_year: Int) -> Secrets {
 
   claim every child in 0..whole.people.size { result.has_birth_of(whole, child, this_year) }
 
-  var secrets = Secrets { is_dead: living.known_dead(whole, this_year) }
+  var secrets = Secrets {
+    cutoff_year: this_year - longest_life_years,
+    is_dead: living.known_dead(whole, this_year),
+  }
+
   for id, person in whole.people {
     born = person.birth.date else continue
     if secrets.is_dead[id] { continue }

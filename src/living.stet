@@ -10,12 +10,12 @@ pub fn known_dead(family: Family, this_year: Int) -> List<Bool> {
   claim result.size == family.people.size
   claim every id in 0..family.people.size { result[id] == is_known_dead(family, id, this_year) }
 
-  since = this_year - longest_life_years
-  early = born_before(family, since)
+  cutoff_year = this_year - longest_life_years
+  early = born_before(family, cutoff_year)
 
   // A child may be born in the year after a parent's death.
   List.filled_by(family.people.size, id => {
-    has_died(family.people[id]) or early.has(id) or lost_parent_before(family, id, since - 1)
+    has_died(family.people[id]) or early.has(id) or lost_parent_before(family, id, cutoff_year - 1)
   })
 }
 

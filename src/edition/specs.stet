@@ -47,18 +47,18 @@ spec fn place_lacks(event: Event, clue: Clue) -> Bool {
 
 spec fn lacks(text: Str, clue: Clue) -> Bool { not clues.in_text(text).has(clue) }
 
-// The place has no clue, and doesn't speak of a birth unless the event was over 125 years ago.
-spec fn is_place_harmless(event: Event, secret: Set<Clue>, this_year: Int) -> Bool {
+// The place has no clue, and doesn't speak of a birth unless the event was before the cutoff.
+spec fn Secrets.is_place_harmless(self, event: Event) -> Bool {
   place = event.place else return true
-  (every clue in secret { lacks(place, clue) })
-    and ((event.date is some(date) and date.is_certainly_before_year(this_year - 125))
-      or not clues.may_tell_of_birth_since(place, this_year - 125))
+  (every clue in @clues { lacks(place, clue) })
+    and ((event.date is some(date) and date.is_certainly_before_year(@cutoff_year))
+      or not clues.may_tell_of_birth_since(place, @cutoff_year))
 }
 
 // The text has no clue, and if it speaks of a birth, has no recent date but its own person's.
-spec fn dates_no_birth(text: Str, born: Date?, secret: Set<Clue>, this_year: Int) -> Bool {
-  (every clue in secret { lacks(text, clue) })
-    and not clues.may_date_birth_since(text, this_year - 125, born)
+spec fn Secrets.dates_no_birth(self, text: Str, born: Date?) -> Bool {
+  (every clue in @clues { lacks(text, clue) })
+    and not clues.may_date_birth_since(text, @cutoff_year, born)
     and clues.named_birthdays(text).size == 0
 }
 
