@@ -1,5 +1,4 @@
 // Finds what free text may say about a date, in the ways that people write one by hand.
-import unicode
 import ./dates { Date }
 
 pub type Clue =
@@ -58,33 +57,30 @@ fn add_birthdays(edit found: List<Clue>, one: Token, other: Token) {
   }
 }
 
-// Whether a text about the person who was `born` then has a plain word for a birth, or their day
-// and month with any year. The word is enough, as a date can be written in too many ways to know.
-pub fn may_give_own_birthday(text: Str, born: Date?) -> Bool {
-  words = unicode.split_where(text, c => not unicode.is_letter(c))
-  if words.any(word => word.lower_ascii() is "born" | "birth" | "birthday" | "birthdate" | "dob") {
-    return true
-  }
-
-  own = to_date(born else return false)
-  days_of_any_year(text).any(day => own.has(day))
-}
-
-fn days_of_any_year(text: Str) -> List<Clue> {
-  var found = days_by_name(text)
+// Whether the text has the date's day and month, whatever year is with them.
+pub fn has_day_and_month(text: Str, date: Date) -> Bool {
+  var days = days_by_name(text)
   tokens = tokens_in(text)
   for at, token in tokens {
-    if tokens.get(at + 1) is some(next) { add_birthdays(edit found, token, next) }
-
-    // Digits that run together have the day and month at one end.
-    :number(value, digits) = token else continue
-    if digits is not 6 | 8 { continue }
-    (start, end) = (value / if digits == 6 { 100 } else { 10_000 }, value % 10_000)
-    add_birthdays(edit found, :number(start / 100, 2), :number(start % 100, 2))
-    found.push(:birthday(end / 100, end % 100))
+    if tokens.get(at + 1) is some(next) { add_birthdays(edit days, token, next) }
+    if token is :number(value, 6) { days.extend(days_run_together(value, year_scale: 100)) }
+    if token is :number(value, 8) { days.extend(days_run_together(value, year_scale: 10_000)) }
   }
 
-  found
+  wanted = to_date(date)
+  days.any(day => wanted.has(day))
+}
+
+// Reads digits in the three orders that `to_date` writes them in. Before a year the day and month
+// may be either way round, but after one the month is always first. A reading that isn't in the
+// calendar does no harm, since it matches no date.
+fn days_run_together(value: Int, year_scale: Int) -> [Clue; 3] {
+  (before_year, after_year) = (value / year_scale, value % 10_000)
+  [
+    :birthday(before_year % 100, before_year / 100),  // 17031994
+    :birthday(before_year / 100, before_year % 100),  // 03171994
+    :birthday(after_year / 100, after_year % 100),    // 19940317
+  ]
 }
 
 // Whether the text has anything like "3/5/90" or "3 May", whoever's date that is.
@@ -97,33 +93,8 @@ pub fn hints_at(text: Str, date: Date) -> Bool {
   in_text(text).any(clue => to_date(date).has(clue))
 }
 
-// Whether the text speaks of a birth, and doesn't put it before `year` by giving years in full.
-pub fn may_tell_of_birth_since(text: Str, year: Int) -> Bool {
-  if not speaks_of_birth(tokens_in(text)) { return false }
-  found = in_text(text)
-  found.is_empty() or not found.all(clue => clue is :year(named) and named < year)
-}
-
-// Whether the text speaks of a birth, and has a date that's neither a full year before `year` nor
-// the `known` birth date of the person that it's about.
-pub fn may_date_birth_since(text: Str, year: Int, known: Date?) -> Bool {
-  if not speaks_of_birth(tokens_in(text)) { return false }
-
-  // Their own date is their twin's too.
-  var own = List<Clue>()
-  if known is some(born) and (born.is_certainly_before_year(year) or not speaks_of_twin(text)) {
-    own = to_date(born)
-  }
-
-  not in_text(text).all(clue => own.has(clue) or (clue is :year(named) and named < year))
-}
-
-// The days that a text about a birth calls by name, as in "born on Christmas Day".
-pub fn named_birthdays(text: Str) -> List<Clue> {
-  if speaks_of_birth(tokens_in(text)) { days_by_name(text) } else { [] }
-}
-
-fn days_by_name(text: Str) -> List<Clue> {
+// The days that the text calls by name, such as Christmas Day.
+pub fn days_by_name(text: Str) -> List<Clue> {
   plain = text.lower_ascii().replace("’", "").replace("'", "")
   named_days
     .filter(((name, _, _)) => plain.contains(name))
@@ -142,22 +113,10 @@ const named_days: [(Str, Int, Int); 9] = [
   ("new years eve", 12, 31),
 ]
 
-pub fn speaks_of_twin(text: Str) -> Bool {
-  has_word(text, ["twin", "twins", "triplet", "triplets"])
-}
-
-pub fn speaks_of_childbirth(text: Str) -> Bool {
-  has_word(text, ["birth", "childbirth", "childbed"])
-}
-
-fn has_word(text: Str, words: [Str]) -> Bool {
-  plain = text.lower_ascii()
-  plain.bytes.chunks_by(byte => kind_of(byte)).any(run => words.any(word => word.bytes == run))
-}
-
-fn speaks_of_birth(tokens: [Token]) -> Bool {
+// Whether a lone "b" comes just before what may be a date, as in "(b. 1990)".
+pub fn has_b_before_date(text: Str) -> Bool {
+  tokens = tokens_in(text)
   for at, token in tokens {
-    if token is :birth_word { return true }
     if token is :letter_b and tokens.get(at + 1) is some(next) and next is not :other {
       return true
     }
@@ -171,7 +130,6 @@ type Token =
   | month(Int)
   | ordinal(Int)
   | apostrophe
-  | birth_word
   | letter_b  // It means "born" if a date follows.
   | other
 
@@ -223,16 +181,10 @@ fn tokens_in(text: Str) -> List<Token> {
 
 fn word_token(word: Str, tens: Int) -> Token {
   if dates.parse_month(word) is some(month) { return :month(month) }
-  if birth_words.has(word) { return :birth_word }
   if word == "b" { return :letter_b }
   if word == "thirtieth" { return :ordinal(30) }
   if ordinals.find(word) is some(at) { :ordinal(tens + at + 1) } else { :other }
 }
-
-const birth_words: [Str; 16] = [
-  "born", "newborn", "firstborn", "birth", "births", "birthday", "birthdays", "birthdate", "dob",
-  "childbirth", "childbed", "baby", "twin", "twins", "triplet", "triplets",
-]
 
 const ordinals: [Str; 20] = [
   "first", "second", "third", "fourth", "fifth", "sixth", "seventh", "eighth", "ninth", "tenth",

@@ -3,6 +3,7 @@
 part edition/trimming, edition/relatives, edition/left_out, edition/specs
 
 import time
+import ./birth_talk
 import ./clues { Clue }
 import ./dates { Date }
 import ./family { Adoption, Event, Family, Note, Partnership, Person, longest_life_years }

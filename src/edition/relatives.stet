@@ -16,7 +16,7 @@ fn Secrets.names_relatives_birth_year(self, tree: Tree, id: Id, date: Date) -> B
 // twin's birth or their mother's death. That date stays, since a note mustn't change anything else.
 fn Secrets.points_to_printed_date(self, whole: Family, id: Id, text: Str) -> Bool {
   parents = whole.tree.parents[id].map(parent => parent.id)
-  if clues.speaks_of_twin(text) {
+  if birth_talk.speaks_of_twin(text) {
     for other in parents.flat_map(parent => copy whole.tree.children[parent]) {
       for (child, twin) in [(id, other), (other, id)] {
         born = whole.people[twin].birth.date else continue
@@ -25,7 +25,7 @@ fn Secrets.points_to_printed_date(self, whole: Family, id: Id, text: Str) -> Boo
     }
   }
 
-  if not clues.speaks_of_childbirth(text) { return false }
+  if not birth_talk.speaks_of_childbirth(text) { return false }
   pairs = parents.map(parent => (id, parent)) + whole.tree.children[id].map(child => (child, id))
   pairs.any(((child, parent)) => {
     whole.people[parent].sex is not :male

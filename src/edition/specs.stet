@@ -12,7 +12,8 @@ spec fn is_safe_to_share(shared: Person, known: Person, is_dead: Bool) -> Bool {
         and shared.birth.place is none
         and shared.death is none
         and (every note in shared.notes {
-          note.mark is :public and not clues.may_give_own_birthday(note.text, known.birth.date)
+          note.mark is :public
+            and not birth_talk.is_too_much_for_public_note_of_living(note.text, known.birth.date)
         })
         and every adoption in shared.adoptions { adoption.event == Event {} }))
 }
@@ -52,14 +53,14 @@ spec fn Secrets.is_place_harmless(self, event: Event) -> Bool {
   place = event.place else return true
   (every clue in @clues { lacks(place, clue) })
     and ((event.date is some(date) and date.is_certainly_before_year(@cutoff_year))
-      or not clues.may_tell_of_birth_since(place, @cutoff_year))
+      or not birth_talk.is_too_much_for_unmarked_text(place, @cutoff_year))
 }
 
 // The text has no clue, and if it speaks of a birth, has no recent date but its own person's.
 spec fn Secrets.dates_no_birth(self, text: Str, born: Date?) -> Bool {
   (every clue in @clues { lacks(text, clue) })
-    and not clues.may_date_birth_since(text, @cutoff_year, born)
-    and clues.named_birthdays(text).size == 0
+    and not birth_talk.is_too_much_for_public_note(text, @cutoff_year, born)
+    and birth_talk.named_birthdays(text).size == 0
 }
 
 // Relatives' dates

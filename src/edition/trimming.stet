@@ -32,7 +32,10 @@ fn Secrets.trim_person(self, whole: Family, id: Id) -> Person {
         and not @points_to_printed_date(whole, id, note.text)
         and @dates_no_birth(note.text, result.birth.date)
         and (@is_dead[id]
-          or not clues.may_give_own_birthday(note.text, whole.people[id].birth.date)) {
+          or not birth_talk.is_too_much_for_public_note_of_living(
+            note.text,
+            whole.people[id].birth.date,
+          )) {
       result.notes.has(note)
     }
   }
@@ -121,7 +124,7 @@ fn Secrets.rules_out_note(self, whole: Family, id: Id, note: Note, printed_birth
 // This is for the title, an unmarked note, an occupation or a place. They can tell of a recent
 // birth even if no `born:` does.
 fn Secrets.rules_out_unmarked_text(self, text: Str) -> Bool {
-  @has_clue_in(text) or clues.may_tell_of_birth_since(text, @cutoff_year)
+  @has_clue_in(text) or birth_talk.is_too_much_for_unmarked_text(text, @cutoff_year)
 }
 
 // A public note may speak of a birth, so long as it doesn't date that of anyone who may be living.
@@ -133,10 +136,11 @@ fn Secrets.rules_out_public_note(
   printed_birth: Date?,
 ) -> Bool {
   @points_to_printed_date(whole, id, text)
-    or (not @is_dead[id] and clues.may_give_own_birthday(text, whole.people[id].birth.date))
+    or (not @is_dead[id]
+      and birth_talk.is_too_much_for_public_note_of_living(text, whole.people[id].birth.date))
     or @has_clue_in(text)
-    or clues.may_date_birth_since(text, @cutoff_year, printed_birth)
-    or clues.named_birthdays(text).any(day => not @is_dead[id] or @clues.has(day))
+    or birth_talk.is_too_much_for_public_note(text, @cutoff_year, printed_birth)
+    or birth_talk.named_birthdays(text).any(day => not @is_dead[id] or @clues.has(day))
 }
 
 fn Secrets.has_clue_in(self, text: Str) -> Bool {
