@@ -28,8 +28,9 @@ pub fn for_sharing(whole: Family, this_year: Int) -> Edition {
 
   // No free text has a clue to the birth of anyone who may be living, whoever the text is about.
   claim every id in 0..whole.people.size {
-    if secret_birth(whole, id, this_year) is some(born) and clues.to_date(born) returns secret {
-      every clue in secret { lacks_everywhere(result.family, clue) }
+    if birth_date_if_living(whole, id, this_year) is some(born)
+        and clues.to_date(born) returns its_clues {
+      every clue in its_clues { lacks_everywhere(result.family, clue) }
     }
   }
 
@@ -37,7 +38,7 @@ pub fn for_sharing(whole: Family, this_year: Int) -> Edition {
   // death may be.
   claim every child in 0..whole.people.size {
     every id in 0..whole.people.size {
-      if secret_birth(whole, child, this_year) is some(born)
+      if birth_date_if_living(whole, child, this_year) is some(born)
           and is_in_household(whole.tree, child, id) {
         avoids_year(result.family.people[id], born.first_period().year)
       }
@@ -50,7 +51,7 @@ pub fn for_sharing(whole: Family, this_year: Int) -> Edition {
   prove every id in 0..people.size { secrets.are_kept_by(people[id], whole.tree, id) }
   prove every child in 0..people.size {
     every id in 0..people.size {
-      if secret_birth(whole, child, this_year) is some(born)
+      if birth_date_if_living(whole, child, this_year) is some(born)
           and is_in_household(whole.tree, child, id) {
         secrets.is_family_birth(whole.tree, id, born)
       }
@@ -86,8 +87,9 @@ fn Secrets.of(whole: Family, this_year: Int) -> Secrets {
   }
 
   claim every id in 0..whole.people.size {
-    if secret_birth(whole, id, this_year) is some(born) and clues.to_date(born) returns secret {
-      every clue in secret { result.clues.has(clue) }
+    if birth_date_if_living(whole, id, this_year) is some(born)
+        and clues.to_date(born) returns its_clues {
+      every clue in its_clues { result.clues.has(clue) }
     }
   }
 

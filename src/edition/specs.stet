@@ -18,7 +18,7 @@ spec fn is_safe_to_share(shared: Person, known: Person, is_dead: Bool) -> Bool {
         and every adoption in shared.adoptions { adoption.event == Event {} }))
 }
 
-spec fn secret_birth(whole: Family, id: Id, this_year: Int) -> Date? {
+spec fn birth_date_if_living(whole: Family, id: Id, this_year: Int) -> Date? {
   if is_known_dead(whole, id, this_year) { none } else { whole.people.get(id)?.birth.date }
 }
 
@@ -88,7 +88,7 @@ spec fn has_date(person: Person, date: Date) -> Bool {
 
 spec fn Secrets.has_birth_of(self, whole: Family, child: Int, this_year: Int) -> Bool {
   if not (0 <= child < whole.people.size and child < whole.tree.parents.size) { return true }
-  born = secret_birth(whole, child, this_year) else return true
+  born = birth_date_if_living(whole, child, this_year) else return true
   every parent in whole.tree.parents[child] { @knows(parent.id, born) }
 }
 
