@@ -1,5 +1,5 @@
 // Arranges an edition's facts as a book, ready to be laid out in any format.
-part proofs/book
+part ancestors_part, proofs/book
 
 import ./ancestry { Ancestry, Number }
 import ./charts
@@ -29,10 +29,6 @@ pub type Block =
 // A cross-reference is for a child who was given their number under another parent.
 pub data Child { number: Int, text: Text, is_cross_reference: Bool }
 
-// In the ancestors' part, this stands in for a life that's told elsewhere. `see` has the words of
-// the link, as in "see No. 2", and `more` has any sentences that follow it, after a space.
-pub data Pointer { text: Text, see: Text, target: Target, more: Text = "" }
-
 type Composer {
   family: read Family,
   register: read Register,
@@ -43,21 +39,21 @@ type Composer {
 }
 
 pub fn compose(edition: Edition, founder: Id, reader: Id, with_ancestors: Bool = false) -> Book {
-  claim if Register.new(edition.family.tree, founder) returns numbered {
-    follows(result.blocks, edition.family.tree, numbered, numbered.entries.size)
+  claim if Register.new(edition.family.tree, founder) returns register {
+    follows(result.blocks, edition.family.tree, register, register.entries.size)
   }
 
   family = edition.family
   register = Register.new(family.tree, founder)
   has_part = with_ancestors and not family.tree.parents[reader].is_empty()
-  pedigree: Ancestry? = if has_part { Ancestry.new(family, reader) } else { none }
+  maybe_ancestry: Ancestry? = if has_part { Ancestry.new(family, reader) } else { none }
   var composer = Composer { family, register, relations: relations.to_reader(family, reader) }
   composer.add_preface(reader, edition.is_for_sharing, has_part)
-  composer.add_pedigree(reader)
+  composer.add_front_chart(reader)
   composer.add_generations()
   var back = List<Block>()
-  if pedigree is some(numbers) { back = composer.ancestors(numbers) }
-  back.append(composer.name_list(pedigree))
+  if maybe_ancestry is some(ancestry) { back = composer.ancestors_part(ancestry) }
+  back.append(composer.name_list(maybe_ancestry))
   proof still_follows(composer.blocks, back, family.tree, register, register.entries.size)
   composer.blocks.append(back)
 
@@ -75,6 +71,8 @@ pub fn compose(edition: Edition, founder: Id, reader: Id, with_ancestors: Bool =
     blocks: composer.blocks,
   }
 }
+
+// The front of the book
 
 fn Composer.add_preface(edit self, reader: Id, is_for_sharing: Bool, has_ancestors: Bool) {
   var sentences: List<Text> = [
@@ -98,7 +96,7 @@ fn Composer.add_preface(edit self, reader: Id, is_for_sharing: Bool, has_ancesto
   }
 }
 
-fn Composer.add_pedigree(edit self, reader: Id) {
+fn Composer.add_front_chart(edit self, reader: Id) {
   @mentions.add([reader], none)
   if @family.tree.parents[reader].is_empty() { return }
   @blocks.push(:heading("Your family tree"))
@@ -106,6 +104,8 @@ fn Composer.add_pedigree(edit self, reader: Id) {
   @blocks.push(:chart("Each branch leads to a parent:", chart.rows))
   @mentions.add(chart.named, none)
 }
+
+// The descendants
 
 fn Composer.add_generations(edit self) {
   proved require entry_numbers(@blocks).size == 0
@@ -123,77 +123,6 @@ fn Composer.add_generations(edit self) {
     proof follows_further(@blocks, section, @family.tree, @register, position)
     @blocks.append(section)
   }
-}
-
-// The ancestors' part, which has an entry for each number but the reader's.
-fn Composer.ancestors(edit self, numbered: Ancestry) -> List<Block> {
-  claim every block in result { block is not :entry(_, _) }
-
-  var blocks = List<Block>(), heading = ""
-  for position in 1..numbered.entries.size {
-    own_heading = heading_for(numbered.entries[position].number)
-    if own_heading != heading {
-      blocks.push(:heading(own_heading))
-      heading = own_heading
-    }
-
-    blocks.push(@ancestor(numbered, position))
-  }
-
-  blocks
-}
-
-fn heading_for(number: Number) -> Text {
-  if number.series > 0 { return "Your ancestors by adoption" }
-  "Your {terms.words(Kin { up: number.generations_up(), down: 0 }, :unstated)}s"
-}
-
-fn Composer.ancestor(edit self, numbered: Ancestry, position: Size) -> Block {
-  id = numbered.entries[position].person
-  label = numbered.entries[position].number.label()
-  if @pointer(numbered, position) is some(pointer) { return :pointer(label, pointer) }
-  written = sketch.write(@family, @register, id, @relations[id], numbered)
-  @mentions.add_under_ancestor(written.named, position)
-  :ancestor(label, written.text)
-}
-
-// Where to look, if the book has already told the life of the ancestor at this position.
-fn Composer.pointer(edit self, numbered: Ancestry, position: Size) -> Pointer? {
-  id = numbered.entries[position].person
-  person = @family.people[id]
-  if numbered.position(id) != position {
-    own = numbered.label(id) else panic("everyone who has an entry owns a number")
-    return Pointer { text: person.name.full(), see: "see {own}", target: :ancestor(own) }
-  }
-
-  text = sketch.introduction(person, @relations[id])
-  if @register.number(id) is some(number) {
-    return Pointer { text, see: "see No. {number}", target: :descendant(number) }
-  }
-
-  under = try @partner_entries.get(id)
-
-  // A partner's sketch has no partnerships, so one is only told if the other partner's sketch has
-  // it.
-  untold = person.partnerships.filter(link => not @tells_partnerships(link.partner, numbered))
-  written = sketch.write_partnerships(@family, @register, numbered, id, untold)
-  @mentions.add_under_ancestor(written.named, position)
-  more = if untold.is_empty() { "" } else { " {written.text}" }
-  Pointer { text, see: "see under No. {under}", target: :descendant(under), more }
-}
-
-// Whether the person has a descendant's sketch or an ancestor's. The reader's A1 has no entry.
-fn Composer.tells_partnerships(self, id: Id, numbered: Ancestry) -> Bool {
-  @register.number(id) is not none
-    or (numbered.position(id) is some(own) and own > 0 and not @partner_entries.has(id))
-}
-
-fn Composer.name_list(self, numbered: read Ancestry?) -> List<Block> {
-  [
-    :heading("List of names"),
-    :paragraph("The numbers are those of entries, and not of pages."),
-    :names(@mentions.rows(@family, @register, numbered, @relations)),
-  ]
 }
 
 // A descendant's entry, with their partners, their children and their chart.
@@ -298,6 +227,16 @@ fn Composer.child_row(self, child: Id, parent: Id) -> Child {
     else return Child { number, text: label, is_cross_reference: false }
   text = "{label}: see No. {number}, listed under {@reference(other)}"
   Child { number, text, is_cross_reference: true }
+}
+
+// The back of the book
+
+fn Composer.name_list(self, maybe_ancestry: read Ancestry?) -> List<Block> {
+  [
+    :heading("List of names"),
+    :paragraph("The numbers are those of entries, and not of pages."),
+    :names(@mentions.rows(@family, @register, maybe_ancestry, @relations)),
+  ]
 }
 
 // What the claims mean

@@ -44,12 +44,12 @@ pub fn Mentions.add_under_ancestor(edit self, people: [Id], position: Size) {
   }
 }
 
-// `ancestry` is only given if the book has the ancestors' part.
+// `maybe_ancestry` is only given if the book has the ancestors' part.
 pub fn Mentions.rows(
   self,
   family: Family,
   register: Register,
-  ancestry: read Ancestry?,
+  maybe_ancestry: read Ancestry?,
   relations: [Text?],
 ) -> List<Row> {
   // Namesakes go by their first number, and all the ancestors' come after the descendants'.
@@ -64,12 +64,12 @@ pub fn Mentions.rows(
       first = numbers[0]
     }
 
-    if ancestry is some(numbered) {
-      (lead, positions) = @in_ancestors_part(id, register, numbered)
+    if maybe_ancestry is some(ancestry) {
+      (lead, positions) = @in_ancestors_part(id, register, ancestry)
       if not positions.is_empty() {
         places.push(Place {
           lead,
-          targets: positions.map(at => :ancestor(numbered.entries[at].number.label())),
+          targets: positions.map(at => :ancestor(ancestry.entries[at].number.label())),
         })
 
         first = first else register.entries.size + positions[0]

@@ -96,9 +96,7 @@ fn Writer.mention_all(edit self, ids: [Id]) -> Text {
 }
 
 fn Writer.reference(self, id: Id) -> Text {
-  if @ancestry is some(numbered)
-      and @register.number(id) is none
-      and numbered.label(id) is some(label) {
+  if @register.number(id) is none and @ancestry?.label(id) is some(label) {
     return "{@family.people[id].name.full()} ({label})"
   }
 
