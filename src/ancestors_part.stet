@@ -1,9 +1,14 @@
 // The part of a book that --ancestors adds.
 part of book
 
-// In the ancestors' part, this stands in for a life that's told elsewhere. `see` has the words of
-// the link, as in "see No. 2", and `more` has any sentences that follow it, after a space.
+// This stands in for a life that's told elsewhere. `see` has the words of the link, as in
+// "see No. 2", and `more` has any sentences that follow it.
 pub data Pointer { text: Text, see: Text, target: Target, more: Text = "" }
+
+// All that comes after the link.
+pub fn Pointer.ending(self) -> Text {
+  if @more.is_empty() { "." } else { ". {@more}" }
+}
 
 // There's an entry for each number but the reader's.
 fn Composer.ancestors_part(edit self, ancestry: Ancestry) -> List<Block> {
@@ -17,7 +22,7 @@ fn Composer.ancestors_part(edit self, ancestry: Ancestry) -> List<Block> {
       heading = own_heading
     }
 
-    blocks.push(@ancestor(ancestry, position))
+    blocks.push(@ancestor_entry(ancestry, position))
   }
 
   blocks
@@ -28,42 +33,55 @@ fn heading_for(number: Number) -> Text {
   "Your {terms.words(Kin { up: number.generations_up(), down: 0 }, :unstated)}s"
 }
 
-fn Composer.ancestor(edit self, ancestry: Ancestry, position: Size) -> Block {
+// A sketch, or a pointer if the book has already told the life of the ancestor at this position.
+fn Composer.ancestor_entry(edit self, ancestry: Ancestry, position: Size) -> Block {
   id = ancestry.entries[position].person
   label = ancestry.entries[position].number.label()
-  if @pointer(ancestry, position) is some(pointer) { return :pointer(label, pointer) }
-  written = sketch.write(@family, @register, id, @relations[id], ancestry)
-  @mentions.add_under_ancestor(written.named, position)
-  :ancestor(label, written.text)
-}
-
-// Where to look, if the book has already told the life of the ancestor at this position.
-fn Composer.pointer(edit self, ancestry: Ancestry, position: Size) -> Pointer? {
-  id = ancestry.entries[position].person
-  person = @family.people[id]
   if ancestry.position(id) != position {
     own = ancestry.label(id) else panic("everyone who has an entry owns a number")
-    return Pointer { text: person.name.full(), see: "see {own}", target: :ancestor(own) }
+    text = @family.people[id].name.full()
+    return :pointer(label, Pointer { text, see: "see {own}", target: :ancestor(own) })
   }
 
-  text = sketch.introduction(person, @relations[id])
-  if @register.number(id) is some(number) {
-    return Pointer { text, see: "see No. {number}", target: :descendant(number) }
+  placement = @placement(id, ancestry) else panic("every ancestor's life is told")
+  match placement {
+    :descendant => :pointer(label, @pointer_to_descendant(id))
+    :partner => :pointer(label, @pointer_to_partner(id, ancestry, position))
+    :ancestor(_) => {
+      written = sketch.write(@family, @register, id, @relations[id], placement)
+      @mentions.add_under_ancestor(written.named, position)
+      :ancestor(label, written.text)
+    }
   }
-
-  under = try @partner_entries.get(id)
-
-  // A partner's sketch has no partnerships, so one is only told if the other partner's sketch has
-  // it.
-  untold = person.partnerships.filter(link => not @tells_partnerships(link.partner, ancestry))
-  written = sketch.write_partnerships(@family, @register, ancestry, id, untold)
-  @mentions.add_under_ancestor(written.named, position)
-  more = if untold.is_empty() { "" } else { " {written.text}" }
-  Pointer { text, see: "see under No. {under}", target: :descendant(under), more }
 }
 
-// Whether the person has a descendant's sketch or an ancestor's. The reader's A1 has no entry.
-fn Composer.tells_partnerships(self, id: Id, ancestry: Ancestry) -> Bool {
-  @register.number(id) is not none
-    or (ancestry.position(id) is some(own) and own > 0 and not @partner_entries.has(id))
+// Where the person's sketch is, if they have one. The reader's A1 has no entry.
+fn Composer.placement(self, id: Id, ancestry: Ancestry) -> Placement? {
+  if @register.number(id) is not none { return :descendant }
+  if @partner_entries.has(id) { return :partner }
+  if ancestry.position(id) is some(own) and own > 0 { :ancestor(ancestry) } else { none }
+}
+
+fn Composer.pointer_to_descendant(self, id: Id) -> Pointer {
+  number = @register.number(id) else panic("a descendant has a number")
+  text = sketch.introduction(@family.people[id], @relations[id])
+  Pointer { text, see: "see No. {number}", target: :descendant(number) }
+}
+
+// It goes on to tell each partnership that neither partner's sketch does.
+fn Composer.pointer_to_partner(edit self, id: Id, ancestry: Ancestry, position: Size) -> Pointer {
+  person = @family.people[id]
+  untold = person.partnerships.filter(link => {
+    not [id, link.partner].any(who => @placement(who, ancestry)?.tells_partnerships() == true)
+  })
+
+  written = sketch.write_partnerships(@family, @register, ancestry, id, untold)
+  @mentions.add_under_ancestor(written.named, position)
+  under = @partner_entries.get(id) else panic("a partner's sketch is in an entry")
+  Pointer {
+    text: sketch.introduction(person, @relations[id]),
+    see: "see under No. {under}",
+    target: :descendant(under),
+    more: written.text,
+  }
 }

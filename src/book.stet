@@ -9,7 +9,7 @@ import ./kinship { Kin }
 import ./name_list { Mentions, Target }
 import ./register { Register }
 import ./relations
-import ./sketch
+import ./sketch { Placement }
 import ./terms
 import ./tree { Id, Tree }
 
@@ -131,7 +131,7 @@ fn Composer.section(edit self, number: Int, id: Id) -> List<Block> {
     and @register.entries[number - 1].person == id
   claim is_section(result, @family.tree, @register, number)
 
-  own = @write_sketch(id, number)
+  own = @write_sketch(id, :descendant, number)
   var blocks: List<Block> = [:entry(number, own)]
 
   tree = @family.tree
@@ -143,7 +143,7 @@ fn Composer.section(edit self, number: Int, id: Id) -> List<Block> {
 
     if @register.number(partner) is not none { continue }
     if not @partner_entries.has(partner) { @partner_entries[partner] = number }
-    text = @write_sketch(partner, number)
+    text = @write_sketch(partner, :partner, number)
     blocks.push(:partner(text))
   }
 
@@ -209,8 +209,9 @@ fn Composer.brood(self, id: Id, is_adopted: Bool, others: [Id], children: [Id]) 
   :children(caption, children.map(child => @child_row(child, id)))
 }
 
-fn Composer.write_sketch(edit self, id: Id, entry_number: Int) -> Text {
-  written = sketch.write(@family, @register, id, @relations[id])
+// Whoever the sketch names is noted for the name list.
+fn Composer.write_sketch(edit self, id: Id, placement: Placement, entry_number: Int) -> Text {
+  written = sketch.write(@family, @register, id, @relations[id], placement)
   @mentions.add(written.named, entry_number)
   written.text
 }

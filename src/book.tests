@@ -688,7 +688,7 @@ test "every ancestor's marriage is told, and by a pointer just if no sketch tell
     :pointer(label, pointer) = block else continue
     id = numbered.entries.first_where(entry => entry.number.label() == label)?.person
       else panic("a pointer has a number")
-    var expected = ""
+    var expected = "."
     for other in family.people[id].partnerships.map(link => link.partner) {
       is_told =
         [(id, other), (other, id)].any(((a, b)) => in_sketches.contains("P{a} married P{b} "))
@@ -698,7 +698,7 @@ test "every ancestor's marriage is told, and by a pointer just if no sketch tell
       expected.add(" P{id} married P{other} Lee{number}.")
     }
 
-    expect pointer.more == expected
+    expect pointer.ending() == expected
   }
 }
 

@@ -20,7 +20,7 @@ fn render_block(block: Block) -> Text {
     :paragraph(text) => hanging("", "", text)
     :entry(number, sketch) => entry("{number}", sketch)
     :ancestor(label, sketch) => entry(label, sketch)
-    :pointer(label, pointer) => entry(label, "{pointer.text}: {pointer.see}.{pointer.more}")
+    :pointer(label, pointer) => entry(label, "{pointer.text}: {pointer.see}{pointer.ending()}")
     :partner(sketch) => hanging(margin, margin, sketch)
     :children(caption, children) => {
       indent = " ".repeat(margin.size * 2)

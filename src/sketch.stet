@@ -10,17 +10,30 @@ import ./tree { Id }
 // `named` has everyone that the text names, for the name list.
 pub data Sketch { text: Text = "", named: List<Id> = [] }
 
-// Someone who married into the family has their partnerships told in their partners' entries.
-// `ancestry` is only given for a sketch in the ancestors' part, which has no such entries.
+// Where a sketch stands in the book.
+pub type Placement =
+  | descendant               // It begins their own entry.
+  | partner                  // It's in a descendant's entry.
+  | ancestor(read Ancestry)  // It's in the ancestors' part, where names have numbers such as A6.
+
+// Someone who married into the family has their partnerships told in their partners' sketches.
+pub fn Placement.tells_partnerships(self) -> Bool {
+  match self {
+    :descendant | :ancestor(_) => true
+    :partner => false
+  }
+}
+
 pub fn write(
   family: Family,
   register: Register,
   id: Id,
   relation: Text?,
-  ancestry: read Ancestry? = none,
+  placement: Placement,
 ) -> Sketch {
   person = family.people[id]
-  var writer = Writer { family, register, ancestry, person }
+  var writer = Writer { family, register, person }
+  if placement is :ancestor(ancestry) { writer.ancestry = ancestry }
   writer.introduce(id, relation)
   writer.tell_birth(id)
   for adoption in person.adoptions {
@@ -33,7 +46,7 @@ pub fn write(
     writer.say("{writer.subject()} worked as {join_with_and(jobs)}")
   }
 
-  if register.number(id) is not none or ancestry is not none {
+  if placement.tells_partnerships() {
     for partnership in person.partnerships { writer.tell_partnership(partnership) }
   }
 
@@ -74,7 +87,7 @@ pub fn join_with_and(items: [Text]) -> Text {
 type Writer {
   family: read Family,
   register: read Register,
-  ancestry: read Ancestry?,
+  ancestry: read Ancestry? = none,
   person: read Person,
   sketch: Sketch = Sketch {},
 }

@@ -1,10 +1,12 @@
 import ./family_file
 import ./sample_families { family_of, id_of, today }
 
-// The first row is the founder.
+// The first row is the founder, and anyone who isn't a descendant is taken for a partner.
 fn sketch_of(rows: [Str], key: Str, relation: Text? = "your cousin") -> Text {
   family = family_of(rows)
-  write(family, Register.new(family.tree, 0), id_of(family, key), relation).text
+  (register, id) = (Register.new(family.tree, 0), id_of(family, key))
+  placement: Placement = if register.number(id) is none { :partner } else { :descendant }
+  write(family, register, id, relation, placement).text
 }
 
 test "a full life is told in order" {
@@ -57,7 +59,7 @@ test "a sketch says only what's known" {
 
 test "a maiden name doesn't garble a sketch" {
   family = family_file.read("person a\nname: Ann Lee (née Smith)\ndied: 1990", today)
-  expect write(family, Register.new(family.tree, 0), 0, "you").text
+  expect write(family, Register.new(family.tree, 0), 0, "you", :descendant).text
     == "Ann Lee (née Smith) is you. Ann died in 1990."
 }
 
@@ -65,8 +67,9 @@ test "an ancestor's sketch has their partnerships, and gives a No. before any ot
   family = family_of([
     "Top", "Al; parents: top", "Bo", "Cy", "Me; parents: al bo", "marriage bo cy", "marriage bo al",
   ])
-  expect write(family, Register.new(family.tree, 3), 2, "yours", Ancestry.new(family, 4)).text
+  ancestry = Ancestry.new(family, 4)
+  expect write(family, Register.new(family.tree, 3), 2, "yours", :ancestor(ancestry)).text
     == "Bo Lee is yours. Bo married Cy Lee (No. 1). Bo married Al Lee (A2)."
-  expect write(family, Register.new(family.tree, 0), 2, "yours", Ancestry.new(family, 4)).text
+  expect write(family, Register.new(family.tree, 0), 2, "yours", :ancestor(ancestry)).text
     == "Bo Lee is yours. Bo married Cy Lee. Bo married Al Lee (No. 2)."
 }

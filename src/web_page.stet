@@ -32,7 +32,7 @@ fn render_block(block: Block) -> Html {
     :entry(number, sketch) => "<p class='entry' id='n{number}'><b>{number}.</b>{sketch}</p>\n"
     :ancestor(label, sketch) => ancestor_entry(label, "{sketch}")
     :pointer(label, pointer) =>
-      ancestor_entry(label, "{pointer.text}: {link(pointer.target, pointer.see)}.{pointer.more}")
+      ancestor_entry(label, "{pointer.text}: {link(pointer.target, pointer.see)}{pointer.ending()}")
     :partner(sketch) => "<p class='partner'>{sketch}</p>\n"
     :children(caption, children) => {
       items = children.map(child => child_item(child))
