@@ -102,7 +102,7 @@ fn Ancestry.add_birth_parents(edit self, family: Family, position: Size) {
   }
 
   Entry { person: child, number: Number { series, value } } = @entries[position]
-  (even, odd) = birth_parents(family, child)
+  (even, odd) = even_and_odd_parents(family, child)
   doubled = value.add(value)
   if even is some(person) {
     @add(Entry { person, number: Number { series, value: doubled } })
@@ -118,20 +118,20 @@ fn Ancestry.add(edit self, take entry: Entry) {
   @entries.push(entry)
 }
 
-// Who takes the even number, and who takes the odd.
-fn birth_parents(family: Family, child: Id) -> (Id?, Id?) {
+// Which birth parent takes the even number, and which takes the odd.
+fn even_and_odd_parents(family: Family, child: Id) -> (Id?, Id?) {
   claim child < family.tree.parents.size and every id: Id {
     family.tree.parents[child].has(Parent { id, link: :birth })
       == (result.0 == id or result.1 == id)
   }
 
-  match family.tree.parents[child].filter(parent => parent.link is :birth) {
+  match family.tree.birth_parents(child) {
     [] => (none, none)
-    [lone] => if family.people[lone.id].sex is :female { (none, lone.id) } else { (lone.id, none) }
-    [first, second] => if rank(family.people[second.id].sex) < rank(family.people[first.id].sex) {
-      (second.id, first.id)
+    [lone] => if family.people[lone].sex is :female { (none, lone) } else { (lone, none) }
+    [first, second] => if rank(family.people[second].sex) < rank(family.people[first].sex) {
+      (second, first)
     } else {
-      (first.id, second.id)
+      (first, second)
     }
     else => panic("a file that gives someone three birth parents is refused")
   }

@@ -77,12 +77,11 @@ fn Window.of(family: Family, id: Id) -> Window {
     for adopter in adoption.parents { window.overlaps(family, adopter) }
   }
 
-  for parent in family.tree.parents[id] {
-    if parent.link is :adoption { continue }
-    sex = family.people[parent.id].sex
-    window.not_before(birth_of(family, parent.id), youngest_parent_years)
-    window.not_after(birth_of(family, parent.id), oldest_years(sex))
-    window.not_after(death_of(family, parent.id), years_of_grace(sex))
+  for parent in family.tree.birth_parents(id) {
+    sex = family.people[parent].sex
+    window.not_before(birth_of(family, parent), youngest_parent_years)
+    window.not_after(birth_of(family, parent), oldest_years(sex))
+    window.not_after(death_of(family, parent), years_of_grace(sex))
   }
 
   for child in family.tree.children[id] {

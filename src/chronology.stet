@@ -38,14 +38,15 @@ fn clashes_as_typed(family: Family, today: time.Date) -> List<Mistake> {
   for id, person in family.people {
     var report = Report { person, today }
     report.check_life()
-    for at, parent in family.tree.parents[id] {
+    parents = family.tree.birth_parents(id)
+    for at, parent in parents {
       invariant if report.found.is_empty() {
-        dies_in_order(person) and every done in family.tree.parents[id][..at] {
-          is_possible_birth(family, person, done)
+        dies_in_order(person) and every done in parents[..at] {
+          is_possible_birth(family, person, Parent { id: done, link: :birth })
         }
       }
 
-      if parent.link is :birth { report.check_birth_parent(family.people[parent.id]) }
+      report.check_birth_parent(family.people[parent])
     }
 
     for adoption in person.adoptions {
@@ -71,9 +72,8 @@ fn last_born_ancestors(family: Family) -> List<Id?> {
   var ancestors = List<Id?>.filled(family.people.size, none)
   for id in family.tree.parents_first {
     var last: Id? = none
-    for parent in family.tree.parents[id] {
-      if parent.link is :adoption { continue }
-      for candidate in [some(parent.id), ancestors[parent.id]] {
+    for parent in family.tree.birth_parents(id) {
+      for candidate in [some(parent), ancestors[parent]] {
         above = candidate else continue
         born = family.people[above].birth.date else continue
         rival = if last is some(other) { family.people[other].birth.date } else { none }

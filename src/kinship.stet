@@ -30,8 +30,8 @@ fn rank(kin: Kin) -> (Bool, Int, Int, Bool) {
 }
 
 fn closest(tree: Tree, reader: Id, with_adoptions: Bool) -> List<Kin?> {
-  parents = tree.parents.map(own => {
-    own.filter(parent => with_adoptions or parent.link is :birth).map(parent => parent.id)
+  parents = List.filled_by(tree.parents.size, id => {
+    if with_adoptions { tree.parents[id].map(parent => parent.id) } else { tree.birth_parents(id) }
   })
 
   ancestors = find_ancestors(parents, reader)

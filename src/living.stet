@@ -26,7 +26,7 @@ fn has_died(person: Person) -> Bool {
 fn lost_parent_before(family: Family, child: Id, year: Int) -> Bool {
   claim result == has_early_parent(family, child, year)
 
-  birth_parents(family, child)
+  family.tree.birth_parents(child)
     .any(parent => family.people[parent].death is some(death) and is_before(death, year))
 }
 
@@ -34,7 +34,7 @@ fn lost_parent_before(family: Family, child: Id, year: Int) -> Bool {
 fn born_before(family: Family, year: Int) -> Set<Id> {
   claim every id: Id { result.has(id) == has_any_early_line(family, id, year) }
 
-  found = graph.reachable(present_before(family, year), id => birth_parents(family, id))
+  found = graph.reachable(present_before(family, year), id => family.tree.birth_parents(id))
   prove every id: Id {
     every down: Generations {
       if has_early_line(family, id, year, down.count) { found.has(id) }
@@ -64,12 +64,6 @@ fn early_adopters(child: Person, year: Int) -> List<Id> {
   child.adoptions
     .filter(adoption => is_before(adoption.event, year))
     .flat_map(adoption => copy adoption.parents)
-}
-
-fn birth_parents(family: Family, child: Id) -> List<Id> {
-  claim every id: Id { result.has(id) == is_birth_child(family, child, id) }
-
-  family.tree.parents[child].filter(parent => parent.link is :birth).map(parent => parent.id)
 }
 
 fn is_before(event: Event, year: Int) -> Bool { event.date?.is_certainly_before_year(year) == true }

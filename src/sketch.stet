@@ -122,8 +122,8 @@ fn Writer.introduce(edit self, id: Id, relation: Text?) {
 }
 
 fn Writer.tell_birth(edit self, id: Id) {
-  parents = @family.tree.parents[id].filter(parent => parent.link is :birth)
-  names = @mention_all(parents.map(parent => parent.id))
+  parents = @family.tree.birth_parents(id)
+  names = @mention_all(parents)
   birth = when_and_where(@person.birth)
   match (birth.is_empty(), parents.is_empty()) {
     (true, true) => {}

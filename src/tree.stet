@@ -91,6 +91,15 @@ fn link(
   }
 }
 
+// They're in the order of the child's `parents:`.
+pub fn Tree.birth_parents(self, child: Id) -> List<Id> {
+  claim child < @parents.size and every id: Id {
+    result.has(id) == @parents[child].has(Parent { id, link: :birth })
+  }
+
+  @parents[child].filter_map(parent => if parent.link is :birth { parent.id } else { none })
+}
+
 pub fn Tree.is_adopted_by(self, child: Id, parent: Id) -> Bool {
   @parents[child].has(Parent { id: parent, link: :adoption })
 }
