@@ -140,7 +140,7 @@ fn Report.check_life(edit self) {
     @check_event(partnership.line, what, partnership.start)
     if partnership.end is some(end) {
       @check_event(partnership.line, "parting", end)
-      if is_out_of_order(partnership.start, end) {
+      if end.is_certainly_before(partnership.start) {
         @add(partnership.line, "{what} ends before it begins")
       }
     }
@@ -158,13 +158,13 @@ fn Report.check_event(edit self, line: Int, what: Str, event: Event) {
 }
 
 fn Report.check_birth_parent(edit self, parent: Person) {
-  oldest = oldest_years(parent.sex)
-  when = match clash(parent, @person.birth, years_of_grace(parent.sex)) {
+  birth = @person.birth
+  (youngest, oldest) = (youngest_parent_years, oldest_years(parent.sex))
+  when = match clash(parent, birth, years_of_grace(parent.sex)) {
     some(:before_birth) => "before that"
     some(:after_death) => "after the death"
-    _ if is_out_of_order(@person.birth, parent.birth, oldest) => "over {oldest} years after that"
-    _ if is_out_of_order(parent.birth, @person.birth, -youngest_parent_years) =>
-      "under {youngest_parent_years} years after that"
+    _ if was_older_than(parent, oldest, birth) => "over {oldest} years after that"
+    _ if was_younger_than(parent, youngest, birth) => "under {youngest} years after that"
     else => return
   }
 
@@ -185,7 +185,7 @@ fn Report.check_ancestor(edit self, ancestor: Person) {
   for link in @person.partnerships { events.push((link.line, "partnership", link.start)) }
 
   (line, what, _) =
-    events.first_where(((_, _, event)) => is_out_of_order(ancestor.birth, event)) else return
+    events.first_where(((_, _, event)) => event.is_certainly_before(ancestor.birth)) else return
   @add(line, "{what} is before the birth of their ancestor {ancestor.key}")
 }
 
@@ -222,17 +222,22 @@ type Clash = before_birth | after_death | after_longest_life
 
 // Why the event can't have been in the person's lifetime, or within `grace_years` after it.
 fn clash(person: Person, event: Event, grace_years: Years = 0) -> Clash? {
-  if is_out_of_order(person.birth, event) { return :before_birth }
-  if person.death is some(death) and is_out_of_order(event, death, grace_years) {
+  if event.is_certainly_before(person.birth) { return :before_birth }
+  if person.death is some(death) and death.is_certainly_before(event, by_years: grace_years) {
     return :after_death
   }
 
-  if is_out_of_order(event, person.birth, longest_life_years) { return :after_longest_life }
+  if was_older_than(person, longest_life_years, event) { return :after_longest_life }
   none
 }
 
-// Whether `second` is more than `by_years` before `first`. Vague dates get the benefit of the
-// doubt.
-fn is_out_of_order(first: Event, second: Event, by_years: Years = 0) -> Bool {
-  first.date is some(a) and second.date is some(b) and b.is_certainly_before(a, by_years)
+// Whether the person was certainly over that age at the event.
+fn was_older_than(person: Person, age: Years, event: Event) -> Bool {
+  person.birth.is_certainly_before(event, by_years: age)
+}
+
+// Whether they were certainly under it. The negative margin moves the limit from their birth to
+// that many years after it.
+fn was_younger_than(person: Person, age: Years, event: Event) -> Bool {
+  event.is_certainly_before(person.birth, by_years: -age)
 }

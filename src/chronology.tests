@@ -110,7 +110,7 @@ fn has_possible_birthday(family: Family, id: Id) -> Bool {
   for year in 1550..=2025 by 5 {
     for birth in [event_of("1 January {year}"), on_day(year)] {
       typed = family.people[id].birth
-      if is_out_of_order(typed, birth) or is_out_of_order(birth, typed) { continue }
+      if birth.is_certainly_before(typed) or typed.is_certainly_before(birth) { continue }
       tried.people[id].birth = birth
       if passes_as_typed(tried) { return true }
     }

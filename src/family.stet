@@ -1,6 +1,6 @@
 // What's known about each person in the family file.
 import unicode
-import ./dates { Date }
+import ./dates { Date, Years }
 import ./names { Name }
 import ./tree { Id, Tree }
 
@@ -40,6 +40,12 @@ pub data Family { title: Note?, people: List<Person>, tree: Tree }
 pub fn Family.find(self, key: Str) -> Id? {
   wanted = unicode.name_key(key)
   @people.find_where(person => person.key == wanted)
+}
+
+// Whether this is more than `by_years` before `other`. A date that's vague or missing gets the
+// benefit of the doubt.
+pub fn Event.is_certainly_before(self, other: Event, by_years: Years = 0) -> Bool {
+  @date is some(own) and other.date is some(date) and own.is_certainly_before(date, by_years)
 }
 
 // Things with no date come last, since a sort is stable and leaves them in the file's order.

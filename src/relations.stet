@@ -1,6 +1,6 @@
 // Says what each person is to the reader, whether by descent or through a partner or a child.
 import graph
-import ./family { Event, Family, Partnership, Person, Sex }
+import ./family { Family, Partnership, Person, Sex }
 import ./kinship { Kinship }
 import ./terms
 import ./tree { Id }
@@ -92,7 +92,8 @@ fn latest_partnerships(person: Person) -> Map<Id, Partnership> {
 fn standing(links: [Partnership]) -> Partnership {
   marriages = links.filter(link => link.is_marriage)
   since = links.filter(link => {
-    not link.is_marriage and marriages.all(past => is_certainly_before(past.end, link.start))
+    not link.is_marriage
+      and marriages.all(past => past.end is some(end) and end.is_certainly_before(link.start))
   })
 
   latest(if since.is_empty() { marriages } else { since })
@@ -101,14 +102,11 @@ fn standing(links: [Partnership]) -> Partnership {
 // The links are sorted, but with vague dates or none their order is only a guess.
 fn latest(links: [Partnership]) -> Partnership {
   open = links.last_where(link => {
-    link.end is none and not links.any(other => is_certainly_before(link.start, other.end))
+    link.end is none
+      and not links.any(other => other.end is some(end) and link.start.is_certainly_before(end))
   })
 
   open else links.last_where(link => link.end is not none) else panic("the couple have a record")
-}
-
-fn is_certainly_before(first: Event?, second: Event?) -> Bool {
-  first?.date is some(a) and second?.date is some(b) and a.is_certainly_before(b)
 }
 
 fn partner_word(partnership: Partnership, sex: Sex) -> Text {
