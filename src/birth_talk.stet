@@ -32,7 +32,7 @@ pub fn is_too_much_for_public_note(text: Str, cutoff_year: Int, printed_birth: D
 // day and month that they were `born`. The word is enough, as a date can be written in too many
 // ways to know.
 pub fn is_too_much_for_public_note_of_living(text: Str, born: Date?) -> Bool {
-  has_whole_word(text, plain_birth_words)
+  has_word(text, plain_birth_words, cut: whole_words)
     or (born is some(date) and clues.has_day_and_month(text, date))
 }
 
@@ -45,15 +45,19 @@ pub fn named_birthdays(text: Str) -> List<Clue> {
   if speaks_of_birth(text) { clues.days_by_name(text) } else { [] }
 }
 
-// Most texts have no "b", which saves looking for a date after one.
 fn speaks_of_birth(text: Str) -> Bool {
-  has_ascii_word(text, all_birth_words)
-    or (has_ascii_word(text, ["b"]) and clues.has_b_before_date(text))
+  plain = text.lower_ascii()
+  words = ascii_words(plain)
+
+  // Most texts have no "b", which saves looking for a date after one.
+  words.any(word => all_birth_words.has(word)) or (words.has("b") and clues.has_b_before_date(text))
 }
 
-pub fn speaks_of_twin(text: Str) -> Bool { has_ascii_word(text, twin_words) }
+pub fn speaks_of_twin(text: Str) -> Bool { has_word(text, twin_words, cut: ascii_words) }
 
-pub fn speaks_of_childbirth(text: Str) -> Bool { has_ascii_word(text, childbirth_words) }
+pub fn speaks_of_childbirth(text: Str) -> Bool {
+  has_word(text, childbirth_words, cut: ascii_words)
+}
 
 // This has all the words of the three lists below it, and a few more.
 const all_birth_words: [Str; 16] = [
@@ -70,15 +74,17 @@ const twin_words: [Str; 4] = ["twin", "twins", "triplet", "triplets"]
 // These may say that a mother's date of death is her child's date of birth.
 const childbirth_words: [Str; 3] = ["birth", "childbirth", "childbed"]
 
-// There are two ways to find a word, and they differ. Here a word ends at anything but A to Z, so
-// "Bornéo" has "born" in it. The words of a date are cut in this way too, by `clues`.
-fn has_ascii_word(text: Str, words: [Str]) -> Bool {
-  plain = text.lower_ascii()
-  plain.bytes.chunks_by(byte => byte.is_letter()).any(run => words.any(word => word.bytes == run))
+// There are two ways to cut lower-case text into words, and they differ. Here a word ends at
+// anything but a to z, so "bornéo" has "born" in it. The words of a date are cut in this way too,
+// by `clues`.
+fn ascii_words(plain: Str) -> List<Str> { unicode.split_where(plain, c => c is not 'a'..='z') }
+
+// Here a word goes on over the letters of any alphabet, so "bornéo" is one word.
+fn whole_words(plain: Str) -> List<Str> {
+  unicode.split_where(plain, c => not unicode.is_letter(c))
 }
 
-// Here a word goes on over the letters of any alphabet, so "Bornéo" doesn't have "born" in it.
-fn has_whole_word(text: Str, words: [Str]) -> Bool {
+fn has_word(text: Str, wanted: [Str], cut: fn(Str) -> List<Str>) -> Bool {
   plain = text.lower_ascii()
-  unicode.split_where(plain, c => not unicode.is_letter(c)).any(word => words.has(word))
+  cut(plain).any(word => wanted.has(word))
 }

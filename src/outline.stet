@@ -92,17 +92,26 @@ fn Outline.add_line(edit self, line: Int, bytes: [u8], take note: OpenNote?) -> 
 fn decode(bytes: [u8]) -> (Str, Text) {
   typed = bytes.utf8()
     else fail Refusal { message: "this line isn't UTF-8. Save the file as UTF-8" }
-  if unicode.trim(typed).char_list().any(c => is_line_break(c)) {
+  if has_char(unicode.trim(typed), is_line_break) {
     fail Refusal { message: "this line has a line break of another kind in it. Type it again" }
   }
 
   // A comment is never printed, so it may have a control character.
   text = unicode.words(typed).join(" ")
-  if not text.starts_with("#") and text.char_list().any(c => unicode.category(c) is :control) {
+  if not text.starts_with("#") and has_char(text, c => unicode.category(c) is :control) {
     fail Refusal { message: "this line has a control character in it" }
   }
 
   (indent_of(typed), text)
+}
+
+// This runs twice on every line, so it doesn't make a list of the characters.
+fn has_char(text: Str, is_wanted: fn(Char) -> Bool) -> Bool {
+  for c in text.chars {
+    if is_wanted(c) { return true }
+  }
+
+  false
 }
 
 // An editor may show any of these as the end of a line.
