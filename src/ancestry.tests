@@ -3,7 +3,7 @@ import ./sample_trees { Member }
 
 // The first row is the reader.
 fn numbered(rows: [Text]) -> List<Text> {
-  family = family_of(rows.map(row => row[..]))
+  family = family_of(rows)
   listed(family, Ancestry.new(family, 0))
 }
 

@@ -2,6 +2,7 @@ import time
 import ./dates
 import ./family { Mark }
 import ./family_file
+import ./page_text { single_spaced }
 import ./plain_text
 import ./sample_families { Clan, family_of, id_of, this_year, today }
 import ./sample_trees { Member, Tangle }
@@ -18,7 +19,7 @@ const cousins_marry: List<Text> = [
 ]
 
 fn book_of(rows: [Text], reader: Str) -> Book {
-  family = family_of(rows.map(row => row[..]))
+  family = family_of(rows)
   compose(edition.for_family(family), 0, id_of(family, reader))
 }
 
@@ -95,7 +96,7 @@ fn tangled_family(tangle: Tangle, first_living: Int = 9, year: Int = 1923) -> Fa
     }
   }
 
-  family_of(rows.map(row => row[..]))
+  family_of(rows)
 }
 
 test "each descendant is in the book once, and under each parent who is" (
@@ -134,7 +135,7 @@ test "the file's lines of descent reach the page, as text and as HTML" (
   expect family.tree.parents == tangle.tree().parents
 
   composed = compose(edition.for_family(family), founder, 8)
-  text = plain_text.render(composed).words().list().join(" ")
+  text = single_spaced(plain_text.render(composed))
   html = web_page.render(composed)
   numbered = Register.new(family.tree, founder)
   for at, entry in numbered.entries {
@@ -157,7 +158,7 @@ test "the name list has just the people that the book names" (
 ) {
   facts = edition.for_family(tangled_family(tangle))
   page = plain_text.render(compose(facts, founder, reader, with_ancestors: each(false, true)))
-  text = page.words().list().join(" ")
+  text = single_spaced(page)
   (body, some(list)) = text.cut_text("LIST OF NAMES") else panic("there's a name list")
   for id in 0..9 {
     expect list.count("Lee, P{id}") == min(body.count("P{id} Lee"), 1)
@@ -239,7 +240,7 @@ fn Gossip.family(self, first: Birth) -> Family {
     )
   }
 
-  family_of(rows.map(row => row[..]))
+  family_of(rows)
 }
 
 test "nor do the births of the living show through any other fact, as text or as HTML" (
@@ -357,7 +358,7 @@ test "a line is reported just if the page lacks some of it, apart from the lives
 
   ann = "person ann\nname: Ann\nborn: 3 May 1990\nparents: p0 p1"
   family = family_file.read("{lines.map(line => line.text).join("\n")}\n{ann}", today)
-  page = shared_text(family, 0).words().list().join(" ")
+  page = single_spaced(shared_text(family, 0))
   var lost = List<Int>()
   for at, line in lines {
     if line.is_owed_report and not line.printed.all(words => page.contains(words)) {
@@ -401,13 +402,13 @@ fn noted_family(tangle: Tangle, lives: [Noted]) -> Family {
     rows.push(row)
   }
 
-  family_of(rows.map(row => row[..]))
+  family_of(rows)
 }
 
 // Both formats, with each run of spaces and line breaks as one space.
 fn pages(facts: Edition, founder: Id, reader: Id) -> Text {
   composed = compose(facts, founder, reader, true)
-  (plain_text.render(composed) + web_page.render(composed)).words().list().join(" ")
+  single_spaced(plain_text.render(composed) + web_page.render(composed))
 }
 
 test "a family edition is the same however the notes are marked" (
@@ -472,14 +473,14 @@ test "an approximate year is never printed without its doubt" {
   (founder, with_ancestors) = each((Id(0), false), (Id(0), true), (Id(3), true))
   composed = compose(edition.for_family(family), founder, 3, with_ancestors)
   page = if each(false, true) { web_page.render(composed) } else { plain_text.render(composed) }
-  text = page.replace("│", " ").words().list().join(" ")
+  text = single_spaced(page.replace("│", " "))
   expect text.count("{doubt} 18") >= 9
   expect text.count(" 18") == text.count("{doubt} 18")
   expect text.count("aged ") == text.count("aged about ")
 }
 
 // The founder is the first row. The part is returned without its blank lines and underlines.
-fn ancestors_part(rows: [Str], reader: Str) -> List<Text> {
+fn ancestors_part(rows: [Text], reader: Str) -> List<Text> {
   family = family_of(rows)
   page = plain_text.render(compose(edition.for_family(family), 0, id_of(family, reader), true))
   body =
@@ -490,7 +491,7 @@ fn ancestors_part(rows: [Str], reader: Str) -> List<Text> {
 }
 
 test "an ancestor gets a pointer to a sketch that they have, or else a sketch" {
-  rows: List<Str> = [
+  rows: List<Text> = [
     "Top m; parents: old",
     "Al m; parents: top",
     "Bo m; parents: top",
@@ -525,7 +526,7 @@ test "an ancestor gets a pointer to a sketch that they have, or else a sketch" {
 }
 
 test "a \"see under\" goes on to the partnerships that no sketch tells, in order of date" {
-  rows: List<Str> = [
+  rows: List<Text> = [
     "Top m",
     "Ma f",
     "Pa m",
@@ -561,16 +562,15 @@ test "what a \"see under\" tells keeps a sharing edition's secrets" {
 
 test "each generation has its heading, and a reader with only adopters has just one" {
   rows = List.filled_by(7, id => "P{id}; parents: p{id + 1}") + ["P7"]
-  expect ancestors_part(rows.map(row => row[..]), "p0").filter(line => line.starts_with("YOUR"))
-    == [
-      "YOUR PARENTS",
-      "YOUR GRANDPARENTS",
-      "YOUR GREAT-GRANDPARENTS",
-      "YOUR GREAT-GREAT-GRANDPARENTS",
-      "YOUR GREAT-GREAT-GREAT-GRANDPARENTS",
-      "YOUR 4-TIMES-GREAT-GRANDPARENTS",
-      "YOUR 5-TIMES-GREAT-GRANDPARENTS",
-    ]
+  expect ancestors_part(rows, "p0").filter(line => line.starts_with("YOUR")) == [
+    "YOUR PARENTS",
+    "YOUR GRANDPARENTS",
+    "YOUR GREAT-GRANDPARENTS",
+    "YOUR GREAT-GREAT-GRANDPARENTS",
+    "YOUR GREAT-GREAT-GREAT-GRANDPARENTS",
+    "YOUR 4-TIMES-GREAT-GRANDPARENTS",
+    "YOUR 5-TIMES-GREAT-GRANDPARENTS",
+  ]
   expect ancestors_part(["Me", "Al", "Bo", "adoption me by al bo"], "me") == [
     "YOUR ANCESTORS BY ADOPTION",
     "B1.   Al Lee is your parent by adoption.",
@@ -649,7 +649,7 @@ test "every ancestor's life is told, never again in their part, and where their 
   family = clan.family()
   before = sketches(compose(edition.for_family(family), founder, reader).blocks)
   composed = compose(edition.for_family(family), founder, reader, true)
-  page = plain_text.render(composed).words().list().join(" ")
+  page = single_spaced(plain_text.render(composed))
   numbered = Ancestry.new(family, reader)
   for id in 0..family.people.size {
     life = "Life of P{id}."

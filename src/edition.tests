@@ -3,7 +3,7 @@ import ./sample_families { family_of, this_year }
 import ./sample_trees { Member, Tangle }
 
 // Events lose their lines here, so that a test can compare just what they say.
-fn shared_people(rows: [Str]) -> List<Person> {
+fn shared_people(rows: [Text]) -> List<Person> {
   var people = copy for_sharing(family_of(rows), this_year).family.people
   for edit person in people {
     person.birth.line = 0
@@ -110,7 +110,7 @@ test "one early date makes just those people dead whom it shows to be too old" (
     dead += tree.children[who].filter(child => not tree.is_adopted_by(child, who))
   }
 
-  whole = family_of(rows.map(row => row[..]))
+  whole = family_of(rows)
   shared = for_sharing(whole, this_year)
   reports = shared.lines_left_out(whole, this_year)
   for id, person in shared.family.people {
@@ -250,9 +250,10 @@ test "what's said of births long ago is kept" {
 }
 
 // Whether the first person's public note is shared. It has to be reported just if it isn't.
-fn shares_public(note: Str, rows: [Str]) -> Bool {
-  first = "{rows[0]}; public note: {note}"
-  whole = family_of([first[..]] + rows[1..])
+fn shares_public(note: Str, rows: [Text]) -> Bool {
+  var noted = copy rows
+  noted[0].add("; public note: {note}")
+  whole = family_of(noted)
   shared = for_sharing(whole, this_year)
   is_shared = shared.family.people[0].notes == whole.people[0].notes
   expect shared.lines_left_out(whole, this_year).has(whole.people[0].notes[0].line) != is_shared

@@ -2,6 +2,7 @@
 import server/scenarios {
   CommandResult, check_all_or_nothing, move_clock, read_file, run_command, write_file,
 }
+import ./page_text { single_spaced }
 
 const hartley: [u8] = embed "../examples/hartley.txt"
 const golden = embed "golden/"
@@ -14,7 +15,7 @@ fn with_tool(scene: fn()) {
 fn prose(arguments: Str) -> Text {
   result = run_command(arguments)
   expect result.exit_code == 0
-  result.stdout.words().list().join(" ")
+  single_spaced(result.stdout)
 }
 
 test "each reader gets their own relationships" with scenarios {
@@ -408,7 +409,7 @@ test "books prints public notes too, but reports one that has a living person's 
     expect run_command(
       "books f --grandchildren-of raj --into out --from tom --ancestors --share --format {format}"
     ) == CommandResult { stdout: "lucy.shared.{ending}\n", stderr: left_out([18, 32, 35]) }
-    page = (read_file("out/lucy.shared.{ending}") else panic("it's saved")).words().list().join(" ")
+    page = single_spaced(read_file("out/lucy.shared.{ending}") else panic("it's saved"))
     expect ["cello. Her cat", "She grows dahlias.", "He keeps bees."].all(
       note => page.contains(note)
     )

@@ -1,3 +1,5 @@
+import ./page_text { single_spaced }
+
 fn outline_of(file: [u8]) -> Outline {
   var mistakes = List<Mistake>()
   outline = read(file, edit mistakes)
@@ -82,9 +84,7 @@ test "whatever is indented under a note is all in that note, or is reported" (
   outline = read("person a\n  {label.text}: So\n{indent}{texts.join("\n{indent}")}", edit mistakes)
   if not mistakes.is_empty() { return }
 
-  fields: List<Field> = [
-    Field { line: 2, label, value: "So {texts.join(" ").words().list().join(" ")}" },
-  ]
+  fields: List<Field> = [Field { line: 2, label, value: "So {single_spaced(texts.join(" "))}" }]
   expect outline == Outline { records: [Record { line: 1, kind: :person, subject: "a", fields }] }
 }
 

@@ -1,13 +1,13 @@
 import ./sample_families { family_of, id_of }
 import ./sample_trees { Member, Tangle }
 
-fn relation(rows: [Str], reader: Str, person: Str) -> Text? {
+fn relation(rows: [Text], reader: Str, person: Str) -> Text? {
   family = family_of(rows)
   to_reader(family, id_of(family, reader))[id_of(family, person)]
 }
 
 test "relatives, their partners and their children's other parents are all described" {
-  rows: List<Str> = [
+  rows: List<Text> = [
     "Gran f",
     "Dad m; parents: gran",
     "Aunt f; parents: gran",
@@ -46,7 +46,7 @@ test "relatives, their partners and their children's other parents are all descr
 }
 
 test "a stepbrother and a wife's brother-in-law aren't strangers" {
-  rows: List<Str> = [
+  rows: List<Text> = [
     "Me; parents: dad",
     "Dad m",
     "Step f",
@@ -66,7 +66,7 @@ test "a stepbrother and a wife's brother-in-law aren't strangers" {
 }
 
 test "someone with two ties is given both" {
-  rows: List<Str> = ["Gran f", "Mum f; parents: gran", "Me; parents: mum", "adoption me by gran"]
+  rows: List<Text> = ["Gran f", "Mum f; parents: gran", "Me; parents: mum", "adoption me by gran"]
   expect relation(rows, "me", "gran") == "your mother by adoption, and your grandmother by birth"
   expect relation(rows, "me", "mum") == "your mother"
   expect relation(
@@ -80,7 +80,7 @@ test "someone with two ties is given both" {
 }
 
 test "two children who were adopted by one person aren't half-siblings" {
-  rows: List<Str> = [
+  rows: List<Text> = [
     "Al m",
     "Xi",
     "Yo",
@@ -103,7 +103,7 @@ test "two children who were adopted by one person aren't half-siblings" {
 }
 
 test "a couple who married again aren't former" {
-  rows: List<Str> = [
+  rows: List<Text> = [
     "Me",
     "Al m",
     "marriage me al; married: 1990",
@@ -123,7 +123,7 @@ test "a husband isn't called a partner, or former, for want of a date" {
 }
 
 test "a partnership that became a marriage doesn't outlast what came after it" {
-  rows: List<Str> = [
+  rows: List<Text> = [
     "Me",
     "Al m",
     "partnership me al",
@@ -170,7 +170,7 @@ test "what a couple are called is true, whatever their history and however it's 
 
   if is_newest_first { rows.reverse() }
   rows.extend(["Me", "Al m"])
-  said = relation(rows.map(row => row[..]), "me", "al") else panic("they're a couple")
+  said = relation(rows, "me", "al") else panic("they're a couple")
   expect (said == "your husband") == (is_together and last.way is not :unmarried)
   expect is_together or said.starts_with("your former ")
   if spells.all(spell => spell.way is :unmarried) and last.way is :unmarried {
@@ -204,7 +204,7 @@ fn family_with(tangle: Tangle, couples: [Couple]) -> Family {
     rows.push("{kind} p{pair.0} p{pair.1}; {end}: {if couple.has_parted { "yes" } else { "" }}")
   }
 
-  family_of(rows.map(row => row[..]))
+  family_of(rows)
 }
 
 // What `id` is to `other`, as a partner, a parent or a child.

@@ -10,7 +10,7 @@ pub const today = time.Date { year: this_year, month: 1, day: 7 }
 
 // Each row is a record, with "; " between its lines. A row such as "Ann f; born: 1900" is short for
 // the person ann, who is female and is named Ann Lee.
-pub fn family_of(rows: [Str]) -> Family {
+pub fn family_of(rows: [Text]) -> Family {
   var file = ""
   for row in rows {
     lines = row.split_text("; ").map(line => "{line}\n")
@@ -44,5 +44,5 @@ pub fn Clan.family(self) -> Family {
     if a != b { rows.push("marriage p{a} p{b}") }
   }
 
-  family_of(rows.map(row => row[..]))
+  family_of(rows)
 }

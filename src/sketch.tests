@@ -2,7 +2,7 @@ import ./family_file
 import ./sample_families { family_of, id_of, today }
 
 // The first row is the founder, and anyone who isn't a descendant is taken for a partner.
-fn sketch_of(rows: [Str], key: Str, relation: Text? = "your cousin") -> Text {
+fn sketch_of(rows: [Text], key: Str, relation: Text? = "your cousin") -> Text {
   family = family_of(rows)
   (register, id) = (Register.new(family.tree, 0), id_of(family, key))
   placement: Placement = if register.number(id) is none { :partner } else { :descendant }
@@ -10,7 +10,7 @@ fn sketch_of(rows: [Str], key: Str, relation: Text? = "your cousin") -> Text {
 }
 
 test "a full life is told in order" {
-  rows: List<Str> = [
+  rows: List<Text> = [
     "Top m",
     "Ma f",
     "Ann f; parents: top ma; born: 3 May 1850 in Leeds; died: 2 May 1921 at sea; note: She sang",

@@ -58,7 +58,7 @@ test "each \"see\" among the ancestors, and each number in the name list, links 
 
 test "a long number doesn't run into the name" {
   rows = List.filled_by(10, id => "P{id}; parents: p{id + 1}") + ["P10"]
-  html = render(book.compose(edition.for_family(family_of(rows.map(row => row[..]))), 0, 0, true))
+  html = render(book.compose(edition.for_family(family_of(rows)), 0, 0, true))
   expect html.contains("<b>A512.</b>P9 Lee") and html.contains("<b>A1024.</b> P10 Lee")
 }
 
