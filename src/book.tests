@@ -4,7 +4,7 @@ import ./family { Mark }
 import ./family_file
 import ./page_text { single_spaced }
 import ./plain_text
-import ./sample_families { Clan, family_of, id_of, this_year, today }
+import ./sample_families { Clan, Details, family_of, id_of, rows_of_tangle, this_year, today }
 import ./sample_trees { Member, Tangle }
 import ./web_page
 
@@ -75,28 +75,16 @@ test "the name list is in order, and says who each person is and where to look" 
     """
 }
 
-// Everyone is named after their position, and is born in the decade after the one before. Those
-// from `first_living` on may be living.
+// Everyone is born in the decade after the one before. Those from `first_living` on may be living.
 fn tangled_family(tangle: Tangle, first_living: Int = 9, year: Int = 1923) -> Family {
-  tree = tangle.tree()
-  var rows = List<Text>()
-  for id, parents in tree.parents {
-    life = if id < first_living {
-      "{1920 + id * 10}; died: 2020"
+  family_of(rows_of_tangle(tangle, id => {
+    if id < first_living {
+      Details { fields: "born: {1920 + id * 10}; died: 2020", adopted: "2010" }
     } else {
-      "{id + 1} May {year + id * 10} in Ur{year % 100}"
+      born = "{id + 1} May {year + id * 10} in Ur{year % 100}"
+      Details { fields: "born: {born}", adopted: "{year + 81}" }
     }
-
-    by_birth = parents.filter(parent => parent.link is :birth).map(parent => "p{parent.id}")
-    rows.push("P{id}; born: {life}; parents: {by_birth.join(" ")}")
-    for parent in parents.filter(parent => parent.link is :adoption) {
-      rows.push(
-        "adoption p{id} by p{parent.id}; adopted: {if id < first_living { 2010 } else { year + 81 }}"
-      )
-    }
-  }
-
-  family_of(rows)
+  }))
 }
 
 test "each descendant is in the book once, and under each parent who is" (
@@ -207,7 +195,7 @@ fn Gossip.family(self, first: Birth) -> Family {
   secret = first.of_member(8).written(@style)
   place = if @style is :in_full | :iso { "in York" } else { "in York ({secret})" }
   var rows: List<Text> = ["title: For P8, born {secret}"]
-  for id, parents in @tangle.tree().parents {
+  rows += rows_of_tangle(@tangle, id => {
     born = first.of_member(id).written(:in_full)
     (life, adopted) = if id < @first_living {
       ("born: {1920 + id * 10} in Hull; died: 2020 {place}; note: Kept bees.", "2010 {place}")
@@ -219,15 +207,11 @@ fn Gossip.family(self, first: Birth) -> Family {
       )
     }
 
-    by_birth = parents.filter(parent => parent.link is :birth).map(parent => "p{parent.id}")
     jobs = "occupation: cook; occupation: nurse from {secret}"
     notes = "note: Met P8 on {secret}.; private note: P8 is {this_year - first.year}."
     public = "public note: Saw P8 on {secret}.; public note: Sold baby linen."
-    rows.push("P{id}; {life}; parents: {by_birth.join(" ")}; {jobs}; {notes}; {public}")
-    for parent in parents.filter(parent => parent.link is :adoption) {
-      rows.push("adoption p{id} by p{parent.id}; adopted: {adopted}")
-    }
-  }
+    Details { fields: "{life}; {jobs}; {notes}; {public}", adopted }
+  })
 
   for at, (a, b) in @couples {
     if a == b { continue }
@@ -386,23 +370,18 @@ fn note_text(id: Int, at: Int, saying: Saying) -> Text {
 }
 
 fn noted_family(tangle: Tangle, lives: [Noted]) -> Family {
-  var rows = List<Text>()
-  for id, parents in tangle.tree().parents {
+  family_of(rows_of_tangle(tangle, id => {
     life = lives[id]
-    by_birth = parents.filter(parent => parent.link is :birth).map(parent => "p{parent.id}")
-    var row = "P{id}; parents: {by_birth.join(" ")}"
-    if life.has_birth { row.add("; born: {1920 + id * 10}") }
-    if life.is_dead { row.add("; died: 2020") }
+    var fields = List<Text>()
+    if life.has_birth { fields.push("born: {1920 + id * 10}") }
+    if life.is_dead { fields.push("died: 2020") }
     for at, (mark, saying) in life.notes {
-      row.add(
-        "; {if mark is :unmarked { "" } else { "{mark.name} " }}note: {note_text(id, at, saying)}"
-      )
+      label = if mark is :unmarked { "note" } else { "{mark.name} note" }
+      fields.push("{label}: {note_text(id, at, saying)}")
     }
 
-    rows.push(row)
-  }
-
-  family_of(rows)
+    Details { fields: fields.join("; ") }
+  }))
 }
 
 // Both formats, with each run of spaces and line breaks as one space.

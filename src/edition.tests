@@ -1,5 +1,5 @@
 import time
-import ./sample_families { family_of, this_year }
+import ./sample_families { Details, family_of, rows_of_tangle, this_year }
 import ./sample_trees { Member, Tangle }
 
 // Events lose their lines here, so that a test can compare just what they say.
@@ -79,17 +79,12 @@ test "one early date makes just those people dead whom it shows to be too old" (
   )
 
   tree = tangle.tree()
-  var rows = List<Text>()
-  for id, parents in tree.parents {
-    by_birth = parents.filter(parent => parent.link is :birth).map(parent => "p{parent.id}")
+  var rows = rows_of_tangle(tangle, id => {
     born = if id == who and field is :born { date } else { "" }
     died = if id == who and field is :died { date } else { "after 1700" }
-    rows.push(
-      "P{id}; parents: {by_birth.join(" ")}; born: {born} in Ely; died: {died}; note: Sang."
-    )
-  }
+    Details { fields: "born: {born} in Ely; died: {died}; note: Sang." }
+  })
 
-  for (child, parent) in tangle.adopted() { rows.push("adoption p{child} by p{parent}") }
   record = match field {
     :born | :died => ""
     :married | :divorced => "marriage p{who} p{elder}"

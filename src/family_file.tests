@@ -1,4 +1,4 @@
-import ./sample_families { today }
+import ./sample_families { Details, file_of, rows_of_tangle, today }
 import ./sample_trees { Member, Tangle }
 
 fn mistakes_in(file: [u8]) -> List<Text> {
@@ -299,24 +299,20 @@ test "a slip of centuries is noticed if any ancestor, partner or adopter shows i
   has_slip: Bool,
 ) {
   tree = tangle.tree()
-  var file = "", linked = List<(Id, Id)>()
-  for id, life in lives {
-    born = 1800 + id * 10 - if has_slip and id == who { 300 } else { 0 }
-    by_birth = tree.parents[id].filter(parent => parent.link is :birth)
-    file.add("person p{id}\nname: P\nparents: {by_birth.map(parent => "p{parent.id}").join(" ")}\n")
-    if life.has_birth { file.add("born: {born}\n") }
-    if life.has_death { file.add("died: {born + 90}\n") }
-    for parent in tree.parents[id].filter(parent => parent.link is :adoption) {
-      file.add("adoption p{id} by p{parent.id}\n")
-      linked.push((id, parent.id))
-    }
-  }
+  var rows = rows_of_tangle(tangle, id => {
+    year = 1800 + id * 10 - if has_slip and id == who { 300 } else { 0 }
+    born = if lives[id].has_birth { "{year}" } else { "" }
+    died = if lives[id].has_death { "{year + 90}" } else { "" }
+    Details { fields: "born: {born}; died: {died}" }
+  })
 
+  var linked = tangle.adopted()
   if couple.0 != couple.1 {
-    file.add("marriage p{couple.0} p{couple.1}\n")
+    rows.push("marriage p{couple.0} p{couple.1}")
     linked.push((couple.0, couple.1))
   }
 
+  file = file_of(rows)
   if not has_slip {
     expect mistakes_in(file).is_empty()
     return

@@ -1,4 +1,4 @@
-import ./sample_families { family_of, id_of }
+import ./sample_families { Details, family_of, id_of, rows_of_tangle }
 import ./sample_trees { Member, Tangle }
 
 fn relation(rows: [Text], reader: Str, person: Str) -> Text? {
@@ -182,15 +182,11 @@ data Couple { first: Member, second: Member, is_married: Bool, has_parted: Bool 
 
 // Everyone with an even number is a woman. A couple who are drawn twice keep their first record.
 fn family_with(tangle: Tangle, couples: [Couple]) -> Family {
-  var rows = List<Text>(), paired = Set<(Int, Int)>()
-  for id, parents in tangle.tree().parents {
-    by_birth = parents.filter(parent => parent.link is :birth).map(parent => "p{parent.id}")
-    rows.push("P{id} {if id % 2 == 0 { "f" } else { "m" }}; parents: {by_birth.join(" ")}")
-    for parent in parents.filter(parent => parent.link is :adoption) {
-      rows.push("adoption p{id} by p{parent.id}")
-    }
-  }
+  var rows = rows_of_tangle(tangle, id => {
+    Details { fields: if id % 2 == 0 { "sex: f" } else { "sex: m" } }
+  })
 
+  var paired = Set<(Int, Int)>()
   for couple in couples {
     pair = (min(couple.first, couple.second), max(couple.first, couple.second))
     if pair.0 == pair.1 or paired.has(pair) { continue }

@@ -10,7 +10,7 @@ pub const today = time.Date { year: this_year, month: 1, day: 7 }
 
 // Each row is a record, with "; " between its lines. A row such as "Ann f; born: 1900" is short for
 // the person ann, who is female and is named Ann Lee.
-pub fn family_of(rows: [Text]) -> Family {
+pub fn file_of(rows: [Text]) -> Text {
   var file = ""
   for row in rows {
     lines = row.split_text("; ").map(line => "{line}\n")
@@ -23,23 +23,43 @@ pub fn family_of(rows: [Text]) -> Family {
     file.add(lines[1..].join(""))
   }
 
-  family_file.read(file, today) catch mistakes { panic("{mistakes.list}") }
+  file
+}
+
+pub fn family_of(rows: [Text]) -> Family {
+  family_file.read(file_of(rows), today) catch mistakes { panic("{mistakes.list}") }
 }
 
 pub fn id_of(family: Family, key: Str) -> Id { family.find(key) else panic("no {key}") }
 
-// A tangle of people who are named after their positions, as in "P0 Lee", and have no dates.
+// What's typed about one member of a tangle, apart from their name and parents. `fields` has "; "
+// between its lines, and `adopted` is when and where any adoption of them was.
+pub data Details { fields: Text, adopted: Text = "" }
+
+// A row for each member and each adoption. People are named after their positions, as in "P0 Lee".
+pub fn rows_of_tangle(tangle: Tangle, details_of: fn(Id) -> Details) -> List<Text> {
+  var rows = List<Text>()
+  for id, parents in tangle.tree().parents {
+    by_birth = parents.filter(parent => parent.link is :birth).map(parent => "p{parent.id}")
+    rows.push("P{id}; parents: {by_birth.join(" ")}; {details_of(id).fields}")
+  }
+
+  for (child, parent) in tangle.adopted() {
+    rows.push("adoption p{child} by p{parent}; adopted: {details_of(child).adopted}")
+  }
+
+  rows
+}
+
+// A tangle of people with sexes and marriages, but no dates.
 pub data Clan { tangle: Tangle, sexes: [Sex; 9], couples: [(Member, Member); 3] }
 
 pub fn Clan.family(self) -> Family {
-  var rows = List<Text>()
-  for id, parents in @tangle.tree().parents {
+  var rows = rows_of_tangle(@tangle, id => {
     sex = if @sexes[id] is :unstated { "other" } else { @sexes[id].name }
-    by_birth = parents.filter(parent => parent.link is :birth).map(parent => "p{parent.id}")
-    rows.push("P{id} {sex}; parents: {by_birth.join(" ")}; note: Life of P{id}.")
-  }
+    Details { fields: "sex: {sex}; note: Life of P{id}." }
+  })
 
-  for (child, parent) in @tangle.adopted() { rows.push("adoption p{child} by p{parent}") }
   for (a, b) in @couples {
     if a != b { rows.push("marriage p{a} p{b}") }
   }
