@@ -66,3 +66,15 @@ pub fn Clan.family(self) -> Family {
 
   family_of(rows)
 }
+
+// Everyone is born in the decade after the one before. Those from `first_living` on may be living.
+pub fn tangled_family(tangle: Tangle, first_living: Int = 9, year: Int = 1923) -> Family {
+  family_of(rows_of_tangle(tangle, id => {
+    if id < first_living {
+      Details { fields: "born: {1920 + id * 10}; died: 2020", adopted: "2010" }
+    } else {
+      born = "{id + 1} May {year + id * 10} in Ur{year % 100}"
+      Details { fields: "born: {born}", adopted: "{year + 81}" }
+    }
+  }))
+}
