@@ -30,6 +30,15 @@ pub fn family_of(rows: [Text]) -> Family {
   family_file.read(file_of(rows), today) catch mistakes { panic("{mistakes.list}") }
 }
 
+// Each mistake begins with its line, as in "3: nobody has the ID b".
+pub fn mistakes_in(file: [u8]) -> List<Text> {
+  _ = family_file.read(file, today) catch mistakes {
+    return mistakes.list.map(mistake => "{mistake.line}: {mistake.message}")
+  }
+
+  []
+}
+
 pub fn id_of(family: Family, key: Str) -> Id { family.find(key) else panic("no {key}") }
 
 // What's typed about one member of a tangle, apart from their name and parents. `fields` has "; "
