@@ -66,7 +66,7 @@ test "one early date makes just those people dead whom it shows to be too old" (
   (elder, who) = (Id(min(pair.0, pair.1)), Id(max(pair.0, pair.1)))
   if elder == who { return }
   field = each(Dated.all)
-  (date, last_year) = each(
+  (date, last_year): (Str, Int?) = each(
     ("1900", 1900),
     ("31 December 1901", 1901),
     ("1 January 1902", 1902),
@@ -75,7 +75,7 @@ test "one early date makes just those people dead whom it shows to be too old" (
     ("about 1892", 1902),
     ("before 1901", 1901),
     ("between 1700 and 1902", 1902),
-    ("after 1700", this_year),
+    ("after 1700", none),
   )
 
   tree = tangle.tree()
@@ -95,13 +95,13 @@ test "one early date makes just those people dead whom it shows to be too old" (
   if record != "" { rows.push("{record}; {field.name}: {date}") }
 
   var dead = List<Id>()
-  if field is :died and not date.starts_with("after") { dead.push(who) }
-  if this_year - last_year > 125 {
+  if field is :died and last_year is not none { dead.push(who) }
+  if last_year is some(year) and this_year - year > 125 {
     dead += birth_line(tree, who)
     if record != "" { dead += birth_line(tree, elder) }
   }
 
-  if field is :died and this_year - (last_year + 1) > 125 {
+  if field is :died and last_year is some(year) and this_year - (year + 1) > 125 {
     dead += tree.children[who].filter(child => not tree.is_adopted_by(child, who))
   }
 
@@ -145,7 +145,7 @@ test "a dead twin, and a mother who died in childbirth, don't give a birth date 
   expect people[3].birth.date is not none
 }
 
-test "nor do they if the dates are typed in more or less detail, or are days apart" {
+test "a twin's or a mother's date is withheld even if it's in more or less detail, or days apart" {
   (living, dead) =
     each(("1990", "3 May 1990"), ("3 May 1990", "May 1990"), ("3 May 1990", "5 May 1990"))
   people = shared_people([
@@ -156,7 +156,7 @@ test "nor do they if the dates are typed in more or less detail, or are days apa
   expect people[0].death == Event {} and people[2].birth == Event {}
 }
 
-test "nor does a twin who was adopted along with them" {
+test "a dead twin who was adopted along with the living doesn't give their birth date away" {
   twin = shared_people([
     "Twin; born: 3 May 1990; died: 2001",
     "Ann; born: 3 May 1990",
@@ -168,7 +168,7 @@ test "nor does a twin who was adopted along with them" {
   expect twin.death?.date == dates.parse("2001")
 }
 
-test "nor does a note, an occupation or an adoption" {
+test "a note, an occupation or an adoption doesn't give a birth date away" {
   whole = family_of([
     "Gran; died: 2000; note: Held Ann on 3/5/1990.; note: Retired in 1985.; private note: Drank.",
     "Ann; born: 3 May 1990; note: A May baby.; occupation: model since 1990; occupation: cook",
@@ -182,7 +182,7 @@ test "nor does a note, an occupation or an adoption" {
   expect shared.lines_left_out(whole, this_year) == [4, 10, 11]
 }
 
-test "nor does a note that has the date in short" {
+test "a note that has a living person's birth date in short is left out" {
   date = each("3/5/90", "3 May", "May '90")
   people = shared_people([
     "Gran; died: 2000; note: Held Ann on {date}.; note: Sailed on 4/6/51.",
@@ -191,7 +191,7 @@ test "nor does a note that has the date in short" {
   expect people[0].notes.map(note => note.text) == ["Sailed on 4/6/51."]
 }
 
-test "nor does the day that someone was last heard of, or a relative's date that adds a doubt" {
+test "a birth date doesn't show as the day that someone was last heard of, or behind a doubt" {
   people = shared_people([
     "Mum; born: 1960; died: after 3 May 1990",
     "Dad; born: 1900; died: after 3 May 1990",
@@ -204,7 +204,7 @@ test "nor does the day that someone was last heard of, or a relative's date that
   expect people[1].birth.date is not none and people[3].birth.date is none
 }
 
-test "nor does a place" {
+test "a place that has a living person's birth date is left out" {
   there = "in York, with Ann (b. 3/5/90)"
   [gran, ann, ..] = shared_people([
     "Gran; born: 1930 in Hull; died: 2000 {there}",
@@ -219,7 +219,7 @@ test "nor does a place" {
   expect ann.partnerships[0].end == Event {}
 }
 
-test "nor does a note that has the birth in other words, or one that the file doesn't" {
+test "a note is left out if it has a birth in other words, or a date that the file doesn't" {
   (note, born) = each(
     ("Ann was born on Christmas Day.", "25 December 1990"),
     ("Had Ann on the 25th day of December.", "25 December 1990"),
@@ -230,7 +230,7 @@ test "nor does a note that has the birth in other words, or one that the file do
   expect shared_people(["Mum; died: 2021; note: {note}", "Ann; born: {born}"])[0].notes.is_empty()
 }
 
-test "nor does a death in childbirth, where the child has no date" {
+test "a recent death isn't said to be in childbirth, even if the child has no date" {
   people = shared_people(["Mum; died: 3 May 1990 in childbirth", "Ann; parents: mum"])
   expect people[0].death?.place is none
 }
@@ -244,39 +244,53 @@ test "what's said of births long ago is kept" {
   expect for_sharing(family, this_year).family.people[..2] == family.people[..2]
 }
 
-// Whether the first person's public note is shared. It has to be reported just if it isn't.
-fn shares_public(note: Str, rows: [Text]) -> Bool {
+type Fate = shared | left_out
+
+// What becomes of the first person's public note. It has to be reported just if it's left out.
+fn fate_of_public(note: Str, rows: [Text]) -> Fate {
   var noted = copy rows
   noted[0].add("; public note: {note}")
   whole = family_of(noted)
   shared = for_sharing(whole, this_year)
   is_shared = shared.family.people[0].notes == whole.people[0].notes
   expect shared.lines_left_out(whole, this_year).has(whole.people[0].notes[0].line) != is_shared
-  is_shared
+  if is_shared { :shared } else { :left_out }
 }
 
-test "a public note that dates no birth is shared, but only the dead's may say born or birthday" {
-  life = each("Al", "Al; born: 1962", "Al; died: 1920", "Al; born: 3 June 1930; died: 2000")
-  (note, has_word) = each(
-    ("He may have had a twin sister.", false),
-    ("He was born in a taxi.", true),
-    ("He never forgets a birthday.", true),
-    ("He married on 4 June 1985.", false),
-    ("He swims on Christmas Day.", false),
-    ("His grandmother was born in 1850.", true),
+fn shares_public(note: Str, rows: [Text]) -> Bool { fate_of_public(note, rows) is :shared }
+
+const living_men: [Str; 2] = ["Al", "Al; born: 1962"]
+const dead_men: [Str; 2] = ["Al; died: 1920", "Al; born: 3 June 1930; died: 2000"]
+
+test "a public note that dates no birth is shared, for the living and the dead" {
+  note = each(
+    "He may have had a twin sister.",
+    "He married on 4 June 1985.",
+    "He swims on Christmas Day.",
   )
-  expect shares_public(note, [life, "Ann; born: 3 May 1990"])
-    == (life.contains("died") or not has_word)
+  for al in living_men[..] + dead_men { expect shares_public(note, [al, "Ann; born: 3 May 1990"]) }
 }
 
-test "a public note with a clue to a living person's birth isn't, whoever it's about" {
+test "only the public notes of the dead may say born or birthday" {
+  note = each(
+    "He was born in a taxi.",
+    "He never forgets a birthday.",
+    "His grandmother was born in 1850.",
+  )
+  for al in dead_men { expect shares_public(note, [al, "Ann; born: 3 May 1990"]) }
+  for al in living_men {
+    expect not shares_public(note, [al, "Ann; born: 3 May 1990"])
+  }
+}
+
+test "a public note with a clue to a living person's birth is left out, whoever it's about" {
   note =
     each("Came on 3 May 1990.", "Came on 3/5/90.", "Cake on May 3rd.", "New in '90.", "19900503")
   expect not shares_public(note, ["Ann; born: 3 May 1990"])
   expect not shares_public(note, [each("Al", "Al; born: 1850"), "Ann; born: 3 May 1990"])
 }
 
-test "nor is one that dates a birth which the file doesn't" {
+test "a public note is left out if it dates a birth which the file doesn't" {
   note = each("Ann was born on 4 June 1992.", "Ann (b. 4/6/92) sings.", "Ann's birthday is 4 June.")
   ann = each("Ann", "Ann; born: about 1990")
   expect not shares_public(note, [ann])
@@ -306,7 +320,7 @@ test "a word for a birth takes out a living person's public note, however it goe
   expect shares_public(note, ["Al; died: yes", "Ann; born: 17 March 1994"])
 }
 
-test "but not as part of another word" {
+test "a living person's public note may have a word for a birth as part of another word" {
   note = each("She is stubborn.", "She lives in Bornéo.", "She was in Dobšiná.", "Her newborn.")
   expect shares_public(note, ["Ann; born: 17 March 1994"])
 }
@@ -344,7 +358,7 @@ test "a living person's public note can't have their day and month, whatever yea
   }
 }
 
-test "nor can it have that day's name, or its number in words" {
+test "a living person's public note can't have their birthday's name, or its number in words" {
   (note, born) = each(
     ("She turned 21 on Christmas Day 2015.", "25 December 1994"),
     ("She turned 21 on the twenty-third of May 2015.", "23 May 1994"),
@@ -352,7 +366,7 @@ test "nor can it have that day's name, or its number in words" {
   expect not shares_public(note, ["Ann; born: {born}"])
 }
 
-test "it can have another day, and anyone else's can have that day in another year" {
+test "a public note can have a day that's nobody's birthday, or someone else's in another year" {
   ann = "Ann; born: 17 March 1994"
   for written in ways_to_write(18, 3, 2015) { expect shares_public("Wed on {written}.", [ann]) }
   other = each("Al", "Al; born: 4 June 1990", "Al; born: 17 March 1930; died: 2020")
@@ -368,36 +382,42 @@ test "a public note can't give a living person's birthday by the day's name" {
 }
 
 test "a public note can't tie a living person to the birth date that's printed for their twin" {
-  (al, ann, is_shared) = each(
-    ("born: 3 May 1950; died: 2000", "born:", false),
-    ("born: 3 May 1950; died: 2000", "born: about 1952", false),
-    ("born: 3 May 1950; died: 2000", "born: 1952", true),
-    ("born: 3 May 1950; died: 2000", "born: 3 May 1950", true),  // His date is withheld instead.
-    ("born: 3 May 1950; died: 2000", "died: yes", true),
-    ("born: 3 May 1950", "born:", true),
-    ("born: 3 May 1850; died: 1920", "born:", true),
+  (al, ann, twin_note, born_note): (Str, Str, Fate, Fate) = each(
+    ("born: 3 May 1950; died: 2000", "born:", :left_out, :shared),
+    ("born: 3 May 1950; died: 2000", "born: about 1952", :left_out, :shared),
+    ("born: 3 May 1950; died: 2000", "born: 1952", :shared, :shared),
+    ("born: 3 May 1950; died: 2000", "died: yes", :shared, :shared),
+    ("born: 3 May 1850; died: 1920", "born:", :shared, :shared),
+
+    // His date is withheld instead.
+    ("born: 3 May 1950; died: 2000", "born: 3 May 1950", :shared, :shared),
+
+    // He may be living, so his date isn't printed, and his note can't say "born".
+    ("born: 3 May 1950", "born:", :shared, :left_out),
   )
   (brother, sister) = ("Al; parents: ma; {al}", "Ann; parents: ma; {ann}")
-  expect shares_public("He had a twin sister.", [brother, sister, "Ma"]) == is_shared
-  expect shares_public("She is Al's twin.", [sister, brother, "Ma"]) == is_shared
-  expect shares_public("He was born in a taxi.", [brother, sister, "Ma"]) == al.contains("died")
+  expect fate_of_public("He had a twin sister.", [brother, sister, "Ma"]) == twin_note
+  expect fate_of_public("She is Al's twin.", [sister, brother, "Ma"]) == twin_note
+  expect fate_of_public("He was born in a taxi.", [brother, sister, "Ma"]) == born_note
 }
 
-test "nor to the date of their mother's death" {
-  (ma, born, is_shared) = each(
-    ("Ma f; died: 3 May 1990", "", false),
-    ("Ma; died: 3 May 1990", "about 1988", false),
-    ("Ma f; died: 3 May 1990", "1980", true),
-    ("Ma f; died: 3 May 1990", "3 May 1990", true),  // Her date is withheld instead.
-    ("Ma f; died: 3 May 1890", "", true),
-    ("Ma m; died: 3 May 1990", "", true),
+test "a public note can't tie a living person to the date that's printed for their mother's death" {
+  (ma, born, childbirth_note, own_birth_note): (Str, Str, Fate, Fate) = each(
+    ("Ma f; died: 3 May 1990", "", :left_out, :left_out),
+    ("Ma; died: 3 May 1990", "about 1988", :left_out, :left_out),
+    ("Ma f; died: 3 May 1990", "1980", :shared, :left_out),
+    ("Ma m; died: 3 May 1990", "", :shared, :left_out),
+
+    // Her date is withheld instead.
+    ("Ma f; died: 3 May 1990", "3 May 1990", :shared, :left_out),
+
+    // Only here does Ann count as dead, so that her own note may say "birth".
+    ("Ma f; died: 3 May 1890", "", :shared, :shared),
   )
   ann = "Ann; parents: ma; born: {born}"
-  expect shares_public("She died in childbirth.", [ma, ann]) == is_shared
-  expect shares_public("She died giving birth.", [ma, ann]) == is_shared
-  expect shares_public("Her mother died in childbirth.", [ann, ma]) == is_shared
-
-  // Only the dead may say "birth", and Ann is if her mother died in 1890.
-  expect shares_public("Her mother died giving birth to her.", [ann, ma]) == ma.ends_with("1890")
+  expect fate_of_public("She died in childbirth.", [ma, ann]) == childbirth_note
+  expect fate_of_public("She died giving birth.", [ma, ann]) == childbirth_note
+  expect fate_of_public("Her mother died in childbirth.", [ann, ma]) == childbirth_note
+  expect fate_of_public("Her mother died giving birth to her.", [ann, ma]) == own_birth_note
   expect shares_public("She had a twin sister.", [ma, ann])
 }

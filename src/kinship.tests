@@ -92,7 +92,7 @@ test "agrees with trying every pair of lines" (tangle: Tangle, reader: Member) {
 }
 
 // 3 and 4 have any birth parents and any adopters among 0, 1 and 2, and have a child each.
-test "agrees with it for every way that two people can share parents and adopters" {
+test "agrees with the model for every way that two people can share parents and adopters" {
   groups: List<List<Id>> = [[], [0], [1], [2], [0, 1], [2, 0], [1, 2], [2, 1, 0]]
   births: List<List<Id>> = [[], [], [], groups[each(0..7)], groups[each(0..7)], [3], [4]]
   for mine in groups {
