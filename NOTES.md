@@ -115,10 +115,13 @@
   again after their divorce. A record with no end stands unless a later one certainly ended.
 
 ### What a sharing edition withholds
-- The 125 years that show someone to be dead go by the year in UTC. "After" proves nothing, and
-  "died: after 1990" isn't a recorded death.
-- Anyone who may be living loses their birth date and birthplace, the date and place of an adoption,
-  a "died: after", and all notes but the public ones.
+- Someone counts as dead just if their death is recorded, or one of these was certainly over 125
+  years ago, by the year in UTC. "After" proves nothing, and "died: after 1990" isn't a recorded
+  death.
+  - Their birth, the start or end of their marriage or partnership, or an adoption of or by them.
+  - Any such event of a descendant by birth, or that descendant's death.
+  - The year after a birth parent's death.
+- Anyone else may be living, and loses a "died: after" along with what README.md lists.
 - A *clue* is the birth year of someone who may be living, in full or as in '90 and 3/5/90, or their
   birthday without a year, as in "3 May". Any title, note, occupation or place with one is left out.
 - *Unmarked text* is the title, a `note:`, an occupation or a place. It's also left out if it speaks
@@ -148,3 +151,10 @@
   - It says "birth", "childbirth" or "childbed", and of its person and a child or parent, the child
     may be living and may have been born on the date of death that's printed for a parent who isn't
     male.
+
+### Saving books
+- `books` names each file after the grandchild's ID, as lucy.txt or lucy.shared.txt. With `--share`,
+  it warns of an ID with a date in it. If it can't print its list of the files, it exits with 101.
+- Both commands replace a book that's already there. A file that's just as long as the family file,
+  but can't be read, isn't replaced, and the exit code is 3.
+- `books` stops at the first file that it won't replace, and keeps the books that it has saved.
