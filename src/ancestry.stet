@@ -47,6 +47,8 @@ pub fn Ancestry.new(family: Family, reader: Id) -> Ancestry {
     for at, parent in family.tree.parents[child] {
       invariant next < ancestry.entries.size and ancestry.entries[next].person == child
       invariant ancestry.has_parents_of_first(family.tree, next)
+
+      // The entries so far are whole series, and the reader's is still the first.
       invariant ancestry.is_complete_to(family.tree, series) and ancestry.entries[0] == start
       invariant every done in family.tree.parents[child][..at] { ancestry.positions.has(done.id) }
 
